@@ -1,0 +1,14 @@
+# Notes
+
+## Open questions
+- Does "by length, descents and inversions" ask for a table for each statistic, or for one joint table? Both are offered.
+- "Inversion" in "reversal, complement or inversion" is read as taking a permutation's inverse, and combinations of the three count as proofs too.
+- May a proof by symmetry first drop a pattern that contains another of its set? It does, since such a pattern forbids nothing more. So Av(123, 1234) = Av(321) is reported as proved.
+
+## Rules that must always hold
+1. A count is the number of permutations that avoid every one of my patterns. None is missed, counted twice, or put under the wrong descents or inversions.
+2. Every refined table adds up exactly to its plain count.
+3. I'm told that two sets agree only through the length that was computed, unless a symmetry proves it.
+4. A symmetry is offered as a proof only if it turns one set into the other and keeps the statistic that I asked about.
+5. A failed claim is shown at the smallest length where it fails.
+6. A value of mine is never called right unless it was computed and matches.
