@@ -1,0 +1,113 @@
+// The search for a pattern inside a permutation, which is called the host.
+
+// A demand that exactly `entries_before` of an occurrence's entries stand left of a site.
+// Site s is the gap just before position s of the host.
+pub data Split { site: Int = 0, entries_before: Int = 0 }
+
+// Whether the host's entries at these positions, read left to right, have the same relative order
+// as the start of the pattern.
+spec fn begins_occurrence(host: [Int], pattern: [Int], positions: [Int]) -> Bool {
+  positions.size <= pattern.size
+    and (every j in 0..positions.size { 0 <= positions[j] < host.size })
+    and every j in 0..positions.size {
+      every i in 0..j {
+        positions[i] < positions[j]
+          and (host[positions[i]] < host[positions[j]]) == (pattern[i] < pattern[j])
+      }
+    }
+}
+
+pub spec fn is_occurrence(host: [Int], pattern: [Int], positions: [Int]) -> Bool {
+  positions.size == pattern.size and begins_occurrence(host, pattern, positions)
+}
+
+pub spec fn obeys(positions: [Int], first: Split, second: Split) -> Bool {
+  every i in 0..positions.size {
+    (positions[i] < first.site) == (i < first.entries_before)
+      and (positions[i] < second.site) == (i < second.entries_before)
+  }
+}
+
+pub fn contains(host: [Int], pattern: [Int]) -> Bool {
+  // A pattern is found exactly when some of the host's entries have its relative order.
+  claim result == any positions: List<Int> { is_occurrence(host, pattern, positions) }
+
+  var chosen = List<Int>()
+  complete(host, pattern, Split {}, Split {}, edit chosen)
+}
+
+// Tries to extend the chosen positions to an occurrence that obeys both splits. If there's none,
+// it returns false and leaves `chosen` as it was.
+pub fn complete(
+  host: [Int],
+  pattern: [Int],
+  first: Split,
+  second: Split,
+  edit chosen: List<Int>,
+) -> Bool {
+  proved require begins_occurrence(host, pattern, chosen) and obeys(chosen, first, second)
+  claim if result {
+    is_occurrence(host, pattern, chosen) and obeys(chosen, first, second)
+  } else {
+    chosen == old chosen
+  }
+
+  // No occurrence is missed.
+  claim every positions: List<Int> {
+    if is_occurrence(host, pattern, positions) and obeys(positions, first, second) {
+      result or not (old chosen).is_prefix_of(positions)
+    }
+  }
+
+  next = chosen.size
+  if next == pattern.size { return true }
+
+  var from = if next == 0 { 0 } else { chosen[next - 1] + 1 }
+  var to = host.size - (pattern.size - 1 - next)  // The later entries need room too.
+  if next < first.entries_before { to = min(to, first.site) } else { from = max(from, first.site) }
+  if next < second.entries_before {
+    to = min(to, second.site)
+  } else {
+    from = max(from, second.site)
+  }
+
+  prove every positions: List<Int> {
+    if is_occurrence(host, pattern, positions) {
+      positions[next] + pattern.size - next <= host.size
+    }
+  } by {
+    leaves_room(host, pattern, positions, next)
+  }
+
+  for position in from..to {
+    invariant chosen == old chosen
+    invariant every positions: List<Int> {
+      if is_occurrence(host, pattern, positions) and obeys(positions, first, second) {
+        positions[next] >= position or not chosen.is_prefix_of(positions)
+      }
+    }
+
+    if not keeps_order(host, pattern, chosen, host[position]) { continue }
+    chosen.push(position)
+    if complete(host, pattern, first, second, edit chosen) { return true }
+    _ = chosen.pop()
+  }
+
+  false
+}
+
+// Whether a value compares with each chosen entry as the pattern's next entry does.
+inline fn keeps_order(host: [Int], pattern: [Int], chosen: [Int], value: Int) -> Bool {
+  every i in 0..chosen.size {
+    (host[chosen[i]] < value) == (pattern[i] < pattern[chosen.size])
+  }
+}
+
+// An occurrence's entry stands far enough left for the later ones to follow it.
+proof fn leaves_room(host: [Int], pattern: [Int], positions: [Int], at: Int) {
+  require is_occurrence(host, pattern, positions), 0 <= at < pattern.size
+  claim positions[at] + pattern.size - at <= host.size
+  decreases pattern.size - at
+
+  if at + 1 < pattern.size { leaves_room(host, pattern, positions, at + 1) }
+}
