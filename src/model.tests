@@ -1,0 +1,66 @@
+// A slow model, written from the definitions. It lists every permutation and tries every
+// subsequence, and calls none of the program's functions.
+import random
+import ./patterns { Pattern, PatternSet }
+
+// Every permutation of 1 to `length`, in dictionary order.
+pub fn permutations(length: Int) -> List<List<Int>> {
+  if length == 0 { return [[]] }
+  shorter = permutations(length - 1)
+  var all = List<List<Int>>()
+  for first in 1..=length {
+    for rest in shorter {
+      all.push([first] + rest.map(x => if x < first { x } else { x + 1 }))
+    }
+  }
+
+  all
+}
+
+fn ranks(values: [Int]) -> List<Int> { values.map(value => values.count(x => x <= value)) }
+
+fn contains(permutation: [Int], pattern: [Int]) -> Bool {
+  for subset in 0..(1 << permutation.size) {
+    if u64(subset).count_ones() != pattern.size { continue }
+    var picked = List<Int>()
+    for i, entry in permutation {
+      if (subset >> i) & 1 == 1 { picked.push(entry) }
+    }
+
+    if ranks(picked) == pattern { return true }
+  }
+
+  false
+}
+
+pub fn avoiders(set: PatternSet, length: Int) -> List<List<Int>> {
+  permutations(length).filter(each => not set.patterns.any(pattern => contains(each, pattern)))
+}
+
+pub fn descents(permutation: [Int]) -> Int {
+  var count = 0
+  for i in 1..permutation.size {
+    if permutation[i - 1] > permutation[i] { count += 1 }
+  }
+
+  count
+}
+
+pub fn inversions(permutation: [Int]) -> Int {
+  var count = 0
+  for i, entry in permutation { count += permutation[i..].count(later => later < entry) }
+  count
+}
+
+// A set of up to four patterns, mostly of lengths 3 to 5, since shorter ones leave few avoiders.
+pub fn random_set(seed: u64) -> PatternSet {
+  var rng = random.new(seed), patterns = List<Pattern>()
+  for _ in 0..=rng.below(4) {
+    length = if rng.below(10) == 0 { 1 + rng.below(6) } else { 3 + rng.below(3) }
+    var entries = List.filled_by(length, i => i + 1)
+    rng.shuffle(edit entries)
+    patterns.push(entries)
+  }
+
+  PatternSet { patterns }
+}
