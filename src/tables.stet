@@ -1,0 +1,82 @@
+// Lays out a set's counts by the statistics that the user asked for.
+import ./census { Tally }
+import ./growth { Statistics }
+import ./patterns { PatternSet }
+
+pub type Refinement = length | descents | inversions | both
+
+pub data Cell { row: Size = 0, column: Size = 0 }
+
+// Only the joint table has more than one row for a length.
+pub fn Refinement.cell(self, statistics: Statistics) -> Cell {
+  match self {
+    :length => Cell {}
+    :descents => Cell { column: statistics.descents }
+    :inversions => Cell { column: statistics.inversions }
+    :both => Cell { row: statistics.descents, column: statistics.inversions }
+  }
+}
+
+// One length's part of a table. Zeros at the end of a row aren't stored.
+pub type Breakdown { pub readonly total: Int, pub readonly rows: List<List<Int>> }
+  // Every refined table adds up exactly to its plain count.
+  claim @rows.sum(row => row.sum()) == @total
+
+// How many of the tallied permutations have statistics that belong in a cell.
+spec fn belonging(entries: [MapEntry<Statistics, Int>], refinement: Refinement, cell: Cell) -> Int {
+  entries.sum(entry => if refinement.cell(entry.key) == cell { entry.value } else { 0 })
+}
+
+pub fn Breakdown.new(tally: Tally, refinement: Refinement) -> Breakdown {
+  spec entries = tally.counts.entry_list()
+  claim result.total == tally.total
+  claim every cell: Cell { result.count(cell) == belonging(entries, refinement, cell) }
+
+  var rows = List<List<Int>>()
+  for done, next in tally.counts.entry_list() {
+    invariant rows.sum(row => row.sum()) == entries[..done].sum(entry => entry.value)
+    invariant every cell: Cell {
+      count_in(rows, cell) == belonging(entries[..done], refinement, cell)
+    }
+
+    add(edit rows, refinement.cell(next.key), next.value)
+  }
+
+  Breakdown { total: tally.total, rows }
+}
+
+fn add(edit rows: List<List<Int>>, cell: Cell, count: Int) {
+  claim rows.sum(row => row.sum()) == (old rows).sum(row => row.sum()) + count
+  claim every other: Cell {
+    count_in(rows, other) == count_in(old rows, other) + if other == cell { count } else { 0 }
+  }
+
+  rows.grow_to(cell.row + 1, [])
+  rows[cell.row].grow_to(cell.column + 1, 0)
+  rows[cell.row][cell.column] += count
+}
+
+fn count_in(rows: [List<Int>], cell: Cell) -> Int {
+  row = rows.get(cell.row) else return 0
+  row.get(cell.column) else 0
+}
+
+pub fn Breakdown.count(self, cell: Cell) -> Int { count_in(@rows, cell) }
+
+// The number of columns that a row stores. All of its later cells are zero.
+pub fn Breakdown.width(self, row: Size) -> Size {
+  if row < @rows.size { @rows[row].size } else { 0 }
+}
+
+// A breakdown for each length that was computed, starting at length 0.
+pub type Table = List<Breakdown>
+
+pub fn refine(tallies: [Tally], refinement: Refinement) -> Table {
+  tallies.map(tally => Breakdown(tally, refinement))
+}
+
+pub fn tabulate(set: PatternSet, refinement: Refinement, through: Size) -> Table {
+  claim result.size == through + 1
+
+  refine(census.count(set, through), refinement)
+}
