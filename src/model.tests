@@ -2,6 +2,7 @@
 // subsequence, and calls none of the program's functions.
 import random
 import ./patterns { Pattern, PatternSet }
+import ./tables { Refinement }
 
 // Every permutation of 1 to `length`, in dictionary order.
 pub fn permutations(length: Int) -> List<List<Int>> {
@@ -63,4 +64,19 @@ pub fn random_set(seed: u64) -> PatternSet {
   }
 
   PatternSet { patterns }
+}
+
+// The statistics of a permutation that a refinement asks about.
+pub fn statistics(permutation: [Int], refinement: Refinement) -> List<Int> {
+  match refinement {
+    :length => []
+    :descents => [descents(permutation)]
+    :inversions => [inversions(permutation)]
+    :both => [descents(permutation), inversions(permutation)]
+  }
+}
+
+// Two sets have the same table at a length exactly when these lists are equal.
+pub fn distribution(set: PatternSet, refinement: Refinement, length: Int) -> List<List<Int>> {
+  avoiders(set, length).map(each => statistics(each, refinement)).sorted()
 }

@@ -1,0 +1,55 @@
+import ./model
+
+fn image(symmetry: Symmetry) -> List<Int> { symmetry.apply([1, 3, 4, 2]) }
+
+test image {
+  :identity                    => [1, 3, 4, 2]
+  :reversal                    => [2, 4, 3, 1]
+  :complement                  => [4, 2, 1, 3]
+  :inverse                     => [1, 4, 2, 3]
+  :reversal_complement         => [3, 1, 2, 4]
+  :inverse_reversal            => [3, 2, 4, 1]
+  :inverse_complement          => [4, 1, 3, 2]
+  :inverse_reversal_complement => [2, 3, 1, 4]
+}
+
+test "a symmetry is said to keep a statistic exactly when it changes no permutation's" {
+  symmetry = each(Symmetry.all)
+  refinement = each(Refinement.all)
+  changes_none = model.permutations(6).all(each => {
+    model.statistics(symmetry.apply(each), refinement) == model.statistics(each, refinement)
+  })
+
+  expect symmetry.keeps(refinement) == changes_none
+}
+
+test "a symmetry maps a set's avoiders onto its image's" (seed: u64, symmetry: Symmetry) {
+  from = model.random_set(seed)
+  to = PatternSet { patterns: from.patterns.map(pattern => symmetry.apply(pattern)) }
+  expect model.avoiders(from, 6).map(each => symmetry.apply(each)).sorted() == model.avoiders(to, 6)
+  expect find_proof(from, to, :length) is not none
+
+  // The harm would be a proof of something false.
+  for refinement in Refinement.all {
+    if find_proof(from, to, refinement) is none { continue }
+    expect model.distribution(from, refinement, 6) == model.distribution(to, refinement, 6)
+  }
+}
+
+fn proof_between(from: Str, to: Str, refinement: Refinement) -> Symmetry? {
+  find_proof(patterns.parse_set(from), patterns.parse_set(to), refinement)
+}
+
+test proof_between {
+  "132", "231", :length           => :reversal
+  "132", "231", :descents         => none
+  "132", "213", :both             => :reversal_complement
+  "231", "312", :inversions       => :inverse
+  "1342", "1423", :descents       => none
+  "123", "132", :length           => none
+  "123,1234", "321", :length      => :reversal
+  "123,321", "321,123,123", :both => :identity
+  "Av()", "Av()", :both           => :identity
+  // Each pattern has a symmetry of its own, but no one symmetry serves both.
+  "123,132", "123,231", :length   => none
+}
