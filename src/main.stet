@@ -2,13 +2,15 @@
 import cli
 import io
 import system
+import ./comparison
 import ./patterns { PatternSet }
 import ./report
 import ./tables { Refinement }
 
 // Counts the permutations that avoid sets of patterns. Write a set as 132,4321 or "Av(132, 4321)".
 type Command =
-  | table(sets: Sets, Options)  // print each set's counts
+  | table(sets: Sets, Options)                 // print each set's counts
+  | compare(left: Text, right: Text, Options)  // find the first length at which two sets differ
 
 data Options {
   through: Length = default_length,  // the greatest length to compute
@@ -25,6 +27,7 @@ Options is cli.Cli { through as "-n --through N", by as "--by" }
 
 table Outcome | exit_code: u8 {
   passed      | 0
+  failed      | 1
   bad_input   | 2
 }
 
@@ -40,9 +43,17 @@ fn print_tables(sets: [PatternSet], options: Options) -> Outcome {
   :passed
 }
 
+fn print_comparison(left: PatternSet, right: PatternSet, options: Options) -> Outcome {
+  verdict = comparison.compare(left, right, options.by, options.through)
+  Console.print(report.equality_text(left, right, options.by, verdict))
+  if verdict is :differs(_) { :failed } else { :passed }
+}
+
 fn run(command: Command) -> Outcome {
   match command {
     :table(sets, options) => print_tables(parse_sets(sets), options)
+    :compare(left, right, options) =>
+      print_comparison(patterns.parse_set(left), patterns.parse_set(right), options)
   }
 }
 

@@ -53,6 +53,24 @@ test "table refines by both statistics" with scenarios {
     """)
 }
 
+test "compare tells a proof from a computed agreement" with scenarios {
+  expect_output("compare 132 231", 0, "Av(132) = Av(231): holds at every length, by reversal")
+  expect_output(
+    "compare 123 132 -n 7",
+    0,
+    "Av(123) = Av(132): agrees through length 7, and isn't proved beyond it",
+  )
+}
+
+test "compare shows the first difference, and exits with 1" with scenarios {
+  expect_output("compare 1234 1324", 1, "Av(1234) = Av(1324): FAILS at length 7: 2761 against 2762")
+  expect_output(
+    "compare 132 231 --by inversions",
+    1,
+    "Av(132) = Av(231) by inversions: FAILS at length 3 with 1 inversion: 1 against 2",
+  )
+}
+
 test "a bad set is refused before anything is counted" with scenarios {
   expect_refusal("table 132 1224", `"1224" isn't a permutation of 1 to 4`)
 }

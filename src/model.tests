@@ -80,3 +80,11 @@ pub fn statistics(permutation: [Int], refinement: Refinement) -> List<Int> {
 pub fn distribution(set: PatternSet, refinement: Refinement, length: Int) -> List<List<Int>> {
   avoiders(set, length).map(each => statistics(each, refinement)).sorted()
 }
+
+pub fn first_differing_length(a: PatternSet, b: PatternSet, by: Refinement, through: Int) -> Int? {
+  for length in 0..=through {
+    if distribution(a, by, length) != distribution(b, by, length) { return length }
+  }
+
+  none
+}

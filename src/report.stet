@@ -1,7 +1,9 @@
 // The wording and layout of all that the commands print.
 import unicode
+import ./comparison
 import ./patterns { PatternSet }
-import ./tables { Refinement, Table }
+import ./symmetries { Symmetry }
+import ./tables { Cell, Refinement, Table }
 
 table qualifier(refinement: Refinement) -> Str {
   :length     => ""
@@ -37,4 +39,40 @@ pub fn table_text(set: PatternSet, refinement: Refinement, table: Table) -> Text
 
   alignments = List.filled(heading.size, unicode.Align.right)
   "{set}{qualifier(refinement)}\n{unicode.format_table([heading] + lines, alignments).trim_end()}"
+}
+
+table proof_text(symmetry: Symmetry) -> Str {
+  :identity                    => "as they forbid the same permutations"
+  :reversal                    => "by reversal"
+  :complement                  => "by complement"
+  :inverse                     => "by inverse"
+  :reversal_complement         => "by reversal and complement"
+  :inverse_reversal            => "by inverse, then reversal"
+  :inverse_complement          => "by inverse, then complement"
+  :inverse_reversal_complement => "by inverse, reversal and complement"
+}
+
+fn place_text(length: Int, refinement: Refinement, cell: Cell) -> Text {
+  inversions = cell.column.with_noun("inversion", "inversions")
+  match refinement {
+    :length => "length {length}"
+    :descents => "length {length} with {cell.column.with_noun("descent", "descents")}"
+    :inversions => "length {length} with {inversions}"
+    :both => "length {length} with {cell.row.with_noun("descent", "descents")} and {inversions}"
+  }
+}
+
+pub fn equality_text(
+  left: PatternSet,
+  right: PatternSet,
+  refinement: Refinement,
+  verdict: comparison.Verdict,
+) -> Text {
+  finding: Text = match verdict {
+    :proved(symmetry) => "holds at every length, {proof_text(symmetry)}"
+    :agrees_through(length) => "agrees through length {length}, and isn't proved beyond it"
+    :differs(found) => "FAILS at {place_text(found.length, refinement, found.cell)}: {found.left} against {found.right}"
+  }
+
+  "{left} = {right}{qualifier(refinement)}: {finding}"
 }

@@ -1,0 +1,96 @@
+// Decides a conjecture that two sets have the same table.
+import ./patterns { PatternSet }
+import ./symmetries { Symmetry }
+import ./tables { Breakdown, Cell, Refinement, Table, tabulate }
+
+pub data Difference { length: Size, cell: Cell, left: Int, right: Int }
+
+pub type Verdict = proved(Symmetry) | agrees_through(Size) | differs(Difference)
+
+pub spec fn are_alike(left: Breakdown, right: Breakdown) -> Bool {
+  every cell: Cell { left.count(cell) == right.count(cell) }
+}
+
+// Both tables have every length below this one, and no cell there differs.
+pub spec fn agree_below(left: Table, right: Table, length: Int) -> Bool {
+  length <= min(left.size, right.size) and every n in 0..length { are_alike(left[n], right[n]) }
+}
+
+pub spec fn is_first_difference(left: Table, right: Table, found: Difference) -> Bool {
+  found.length < min(left.size, right.size)
+    and found.left == left[found.length].count(found.cell)
+    and found.right == right[found.length].count(found.cell)
+    and found.left != found.right
+    and agree_below(left, right, found.length)
+}
+
+// Counts to greater and greater lengths, so that an early difference is found quickly however
+// large `through` is.
+pub fn compare(left: PatternSet, right: PatternSet, by: Refinement, through: Size) -> Verdict {
+  // Agreement at every length is reported only with a symmetry that proves it.
+  claim if result is :proved(symmetry) { symmetry.keeps(by) and symmetry.maps(left, right) }
+
+  // Any other agreement is reported only through the length that was computed.
+  claim if result is :agrees_through(n) {
+    n == through and agree_below(tabulate(left, by, n), tabulate(right, by, n), n + 1)
+  }
+
+  // A difference is real, and there's none at a smaller length.
+  claim if result is :differs(found) {
+    any n in 0..=through {
+      is_first_difference(tabulate(left, by, n), tabulate(right, by, n), found)
+    }
+  }
+
+  if symmetries.find_proof(left, right, by) is some(symmetry) { return :proved(symmetry) }
+
+  var length: Size = 0
+  loop {
+    difference = first_difference(tabulate(left, by, length), tabulate(right, by, length))
+    if difference is some(found) { return :differs(found) }
+    if length == through { return :agrees_through(length) }
+
+    // Only slowly growing classes get far, and steps of 1 would recount those too often.
+    length = min(length + 1 + length / 16, through)
+  }
+}
+
+pub fn first_difference(left: Table, right: Table) -> Difference? {
+  require left.size == right.size
+  claim if result is some(found) { is_first_difference(left, right, found) }
+  claim if result is none { agree_below(left, right, left.size) }
+
+  for length in 0..left.size {
+    cell = differing_cell(left[length], right[length]) else continue
+    return Difference {
+      length,
+      cell,
+      left: left[length].count(cell),
+      right: right[length].count(cell),
+    }
+  }
+
+  none
+}
+
+fn differing_cell(left: Breakdown, right: Breakdown) -> Cell? {
+  claim if result is some(cell) { left.count(cell) != right.count(cell) }
+  claim if result is none { are_alike(left, right) }
+
+  for row in 0..max(left.rows.size, right.rows.size) {
+    invariant every cell: Cell {
+      if cell.row < row { left.count(cell) == right.count(cell) }
+    }
+
+    for column in 0..max(left.width(row), right.width(row)) {
+      invariant every cell: Cell {
+        if cell.row == row and cell.column < column { left.count(cell) == right.count(cell) }
+      }
+
+      cell = Cell { row, column }
+      if left.count(cell) != right.count(cell) { return cell }
+    }
+  }
+
+  none
+}
