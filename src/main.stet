@@ -3,6 +3,7 @@ import cli
 import io
 import system
 import ./comparison
+import ./groups
 import ./patterns { PatternSet }
 import ./report
 import ./tables { Refinement }
@@ -10,6 +11,7 @@ import ./tables { Refinement }
 // Counts the permutations that avoid sets of patterns. Write a set as 132,4321 or "Av(132, 4321)".
 type Command =
   | table(sets: Sets, Options)                 // print each set's counts
+  | group(sets: Sets, Options)                 // group the sets whose counts match
   | compare(left: Text, right: Text, Options)  // find the first length at which two sets differ
 
 data Options {
@@ -43,6 +45,11 @@ fn print_tables(sets: [PatternSet], options: Options) -> Outcome {
   :passed
 }
 
+fn print_groups(sets: [PatternSet], options: Options) -> Outcome {
+  Console.print(report.groups_text(groups.group(sets, options.by, options.through), options.by))
+  :passed
+}
+
 fn print_comparison(left: PatternSet, right: PatternSet, options: Options) -> Outcome {
   verdict = comparison.compare(left, right, options.by, options.through)
   Console.print(report.equality_text(left, right, options.by, verdict))
@@ -52,6 +59,7 @@ fn print_comparison(left: PatternSet, right: PatternSet, options: Options) -> Ou
 fn run(command: Command) -> Outcome {
   match command {
     :table(sets, options) => print_tables(parse_sets(sets), options)
+    :group(sets, options) => print_groups(parse_sets(sets), options)
     :compare(left, right, options) =>
       print_comparison(patterns.parse_set(left), patterns.parse_set(right), options)
   }

@@ -71,6 +71,22 @@ test "compare shows the first difference, and exits with 1" with scenarios {
   )
 }
 
+test "group says why each set is where it is" with scenarios {
+  expect_output("group 1342 1234 1324 1243 4321 2134 -n 7", 0, """
+    Group 1, with totals 1, 2, 6, 23, 103, 512, 2740
+      Av(1342)
+
+    Group 2, with totals 1, 2, 6, 23, 103, 513, 2761
+      Av(1234) first differs from Av(1342) at length 6: 513 against 512
+        Av(1234) = Av(4321) at every length, by reversal
+      Av(1243) agrees with Av(1234) through length 7
+        Av(1243) = Av(2134) at every length, by reversal and complement
+
+    Group 3, with totals 1, 2, 6, 23, 103, 513, 2762
+      Av(1324) first differs from Av(1234) at length 7: 2762 against 2761
+    """)
+}
+
 test "a bad set is refused before anything is counted" with scenarios {
   expect_refusal("table 132 1224", `"1224" isn't a permutation of 1 to 4`)
 }

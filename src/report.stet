@@ -1,6 +1,7 @@
 // The wording and layout of all that the commands print.
 import unicode
-import ./comparison
+import ./comparison { Difference }
+import ./groups { Group }
 import ./patterns { PatternSet }
 import ./symmetries { Symmetry }
 import ./tables { Cell, Refinement, Table }
@@ -62,6 +63,10 @@ fn place_text(length: Int, refinement: Refinement, cell: Cell) -> Text {
   }
 }
 
+fn difference_text(found: Difference, refinement: Refinement) -> Text {
+  "{place_text(found.length, refinement, found.cell)}: {found.left} against {found.right}"
+}
+
 pub fn equality_text(
   left: PatternSet,
   right: PatternSet,
@@ -71,8 +76,31 @@ pub fn equality_text(
   finding: Text = match verdict {
     :proved(symmetry) => "holds at every length, {proof_text(symmetry)}"
     :agrees_through(length) => "agrees through length {length}, and isn't proved beyond it"
-    :differs(found) => "FAILS at {place_text(found.length, refinement, found.cell)}: {found.left} against {found.right}"
+    :differs(found) => "FAILS at {difference_text(found, refinement)}"
   }
 
   "{left} = {right}{qualifier(refinement)}: {finding}"
+}
+
+pub fn groups_text(all: [Group], refinement: Refinement) -> Text {
+  List.filled_by(all.size, index => group_text(all[index], all[..index], refinement)).join("\n\n")
+}
+
+fn group_text(group: Group, earlier: [Group], refinement: Refinement) -> Text {
+  totals = group.table[1..].map(breakdown => "{breakdown.total}").join(", ")
+  var text = "Group {earlier.size + 1}{qualifier(refinement)}, with totals {totals}"
+  for index, family in group.families {
+    text += "\n  {family.leader}"
+    if index > 0 {
+      text += " agrees with {group.first_set()} through length {group.table.size - 1}"
+    } else if group.closest(earlier) is some((other, difference)) {
+      text += " first differs from {other} at {difference_text(difference, refinement)}"
+    }
+
+    for image in family.images {
+      text += "\n    {family.leader} = {image.set} at every length, {proof_text(image.symmetry)}"
+    }
+  }
+
+  text
 }

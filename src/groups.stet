@@ -1,0 +1,75 @@
+// Sorts sets into groups whose tables match.
+import ./comparison { Difference, agree_below, first_difference }
+import ./patterns { PatternSet }
+import ./symmetries { Symmetry }
+import ./tables { Refinement, Table, tabulate }
+
+// Sets that are proved to match at every length, so that only the leader has to be counted.
+pub data Family { leader: PatternSet, images: List<Image> = [] }
+pub data Image { set: PatternSet, symmetry: Symmetry }
+
+// Families that match as far as they were counted.
+pub data Group { table: Table, families: List<Family> }
+
+spec fn is_proved(family: Family, by: Refinement) -> Bool {
+  every image in family.images {
+    image.symmetry.keeps(by) and image.symmetry.maps(family.leader, image.set)
+  }
+}
+
+// Groups, and the families in each, are in the order of their first sets.
+pub fn group(sets: [PatternSet], by: Refinement, through: Size) -> List<Group> {
+  // Each set in a group was counted and matches it, or a symmetry ties it to one that was.
+  claim every found in result {
+    every family in found.families {
+      is_proved(family, by)
+        and agree_below(found.table, tabulate(family.leader, by, through), through + 1)
+    }
+  }
+
+  // No two groups match.
+  claim every j in 0..result.size {
+    every i in 0..j {
+      not agree_below(result[i].table, result[j].table, through + 1)
+    }
+  }
+
+  var groups = List<Group>()
+  for family in families_of(sets, by) {
+    table = tabulate(family.leader, by, through)
+    if groups.find_where(other => first_difference(other.table, table) is none) is some(at) {
+      groups[at].families.push(family)
+    } else {
+      groups.push(Group { table, families: [family] })
+    }
+  }
+
+  groups
+}
+
+fn families_of(sets: [PatternSet], by: Refinement) -> List<Family> {
+  claim every family in result { is_proved(family, by) }
+
+  var families = List<Family>()
+  for set in sets { join_family(edit families, set, by) }
+  families
+}
+
+fn join_family(edit families: List<Family>, set: PatternSet, by: Refinement) {
+  for at in 0..families.size {
+    symmetry = symmetries.find_proof(families[at].leader, set, by) else continue
+    families[at].images.push(Image { set, symmetry })
+    return
+  }
+
+  families.push(Family { leader: set })
+}
+
+pub fn Group.first_set(self) -> PatternSet { @families[0].leader }
+
+// Of the other groups, the one that matches this one for longest, and where the two part.
+pub fn Group.closest(self, others: [Group]) -> (PatternSet, Difference)? {
+  partings =
+    others.filter_map(other => some((other.first_set(), try first_difference(@table, other.table))))
+  partings.min_by(((_, difference)) => -difference.length)
+}
