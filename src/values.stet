@@ -1,0 +1,96 @@
+// Checks the values that a draft claims for one set.
+import ./patterns { PatternSet }
+import ./tables { Breakdown, Cell, Refinement, Table }
+
+// A claimed value stays as it's written, since a draft may have values that no Int can hold.
+pub type Numeral = Text where it.size > 0 and it.bytes.all(byte => byte.is_digit())
+
+// One row of a table, from column 0. Unless it's partial, it says that the later columns are zero.
+pub data ClaimedRow { length: Size, row: Size = 0, values: List<Numeral>, is_partial: Bool = false }
+
+pub data Mismatch { length: Size, cell: Cell, claimed: Numeral, counted: Int }
+
+pub type Verdict = all_right | unchecked_from(Size) | wrong(Mismatch)
+
+spec fn is_right(claimed: ClaimedRow, actual: Breakdown) -> Bool {
+  every cell: Cell {
+    if cell.row == claimed.row { allows(claimed, cell.column, actual.count(cell)) }
+  }
+}
+
+spec fn allows(claimed: ClaimedRow, column: Size, count: Int) -> Bool {
+  if column < claimed.values.size {
+    claimed.values[column].to_int() == count
+  } else {
+    claimed.is_partial or count == 0
+  }
+}
+
+spec fn refutes(found: Mismatch, claimed: ClaimedRow, actual: Breakdown) -> Bool {
+  found.length == claimed.length
+    and found.cell.row == claimed.row
+    and found.counted == actual.count(found.cell)
+    and not allows(claimed, found.cell.column, found.counted)
+}
+
+spec fn is_confirmed(claimed: ClaimedRow, table: Table) -> Bool {
+  claimed.length < table.size and is_right(claimed, table[claimed.length])
+}
+
+// Counts only as far as the rows need, and never past `through`.
+pub fn check(set: PatternSet, by: Refinement, rows: [ClaimedRow], through: Size) -> Verdict {
+  needed = rows.map(claimed => claimed.length).filter(length => length <= through).max() else 0
+  judge(rows, tables.tabulate(set, by, needed))
+}
+
+// The rows may be in any order, and may skip or repeat lengths.
+pub fn judge(rows: [ClaimedRow], table: Table) -> Verdict {
+  // No value is called right unless it was computed and matches.
+  claim if result is :all_right {
+    every claimed in rows { is_confirmed(claimed, table) }
+  }
+
+  // A failure is real, and all that's claimed for smaller lengths is right.
+  claim if result is :wrong(found) {
+    found.length < table.size
+      and (any claimed in rows { refutes(found, claimed, table[found.length]) })
+      and every claimed in rows {
+        claimed.length >= found.length or is_confirmed(claimed, table)
+      }
+  }
+
+  // Only lengths beyond the table are left unchecked, and they hide no failure within it.
+  claim if result is :unchecked_from(length) {
+    length >= table.size
+      and (any claimed in rows { claimed.length == length })
+      and every claimed in rows { claimed.length >= length or is_confirmed(claimed, table) }
+  }
+
+  for claimed in rows.sorted_by(each => each.length) {
+    actual = table.get(claimed.length) else return :unchecked_from(claimed.length)
+    if find_mismatch(claimed, actual) is some(found) { return :wrong(found) }
+  }
+
+  :all_right
+}
+
+fn find_mismatch(claimed: ClaimedRow, actual: Breakdown) -> Mismatch? {
+  claim if result is some(found) {
+    refutes(found, claimed, actual)
+  } else {
+    is_right(claimed, actual)
+  }
+
+  written = claimed.values.size
+  width = if claimed.is_partial { written } else { max(written, actual.width(claimed.row)) }
+  for column in 0..width {
+    cell = Cell { row: claimed.row, column }
+    value: Numeral = if column < written { claimed.values[column] } else { "0" }
+    counted = actual.count(cell)
+    if value.to_int() != counted {
+      return Mismatch { length: claimed.length, cell, claimed: value, counted }
+    }
+  }
+
+  none
+}
