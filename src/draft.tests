@@ -1,0 +1,70 @@
+const sample = """
+  # Section 2
+  Av(132) = 1, 2, ...  # Catalan
+
+  Av(132) = Av(213, 1) by inversions
+  Av(132) by descents:
+    3: 1 3 1
+    # Comments don't end a table.
+    2: 1, ...
+  Av(132) by descents and inversions:
+    3, 1: 0,1,2
+  Av(132):
+    0: 1
+  """
+
+fn about_132(line_number: Int, by: Refinement, equals: Expected) -> Claim {
+  Claim { line_number, set: PatternSet { patterns: [[1, 3, 2]] }, by, equals }
+}
+
+test "each form of claim is read, also from a file that was saved on Windows" {
+  claims = parse(each("{sample}", "\u{FEFF}{sample.replace("\n", "\r\n")}"))
+  expect claims == [
+    about_132(2, :length, :rows([
+      ClaimedRow { length: 1, values: ["1"] },
+      ClaimedRow { length: 2, values: ["2"] },
+    ])),
+    about_132(4, :inversions, :other_set(PatternSet { patterns: [[2, 1, 3], [1]] })),
+    about_132(5, :descents, :rows([
+      ClaimedRow { length: 3, values: ["1", "3", "1"] },
+      ClaimedRow { length: 2, values: ["1"], is_partial: true },
+    ])),
+    about_132(9, :both, :rows([ClaimedRow { length: 3, row: 1, values: ["0", "1", "2"] }])),
+    about_132(11, :length, :rows([ClaimedRow { length: 0, values: ["1"] }])),
+  ]
+}
+
+fn refusal(text: Str) -> Text? {
+  _ = parse(text) catch e { return e.reason }
+  none
+}
+
+test refusal {
+  "# Nothing yet\n"       => "the draft has no claims"
+  "Av(12):\nAv(21) = 1"   => "line 1: this table has no rows"
+  "Av(12) = 1\n2: 1"      => "line 2: expected a claim with = in it, or a heading that ends with :"
+  "123 = 321"             => "line 1: expected a set, such as Av(132, 4321)"
+  "Av(13) = 1"            => `line 1: "13" isn't a permutation of 1 to 2`
+  "Av(12) ="              => "line 1: a count is missing"
+  "Av(12) = ..."          => "line 1: a count is missing"
+  "Av(12) = 1,, 1"        => "line 1: a count is missing"
+  "Av(12) = 1, -1"        => `line 1: "-1" isn't a count`
+  "Av(12) = 1, ..., 1"    => `line 1: "..." isn't a count`
+  "Av(1342):\n8: 15,485"  => "line 2: a length has only one plain count"
+  "Av(12):\n2 1"          => "line 2: expected a row of the form LENGTH: COUNTS"
+  "Av(12):\n2x: 1"        => "line 2: expected a row of the form LENGTH: COUNTS"
+  "Av(12):\n2, 1: 1"      => "line 2: expected a row of the form LENGTH: COUNTS"
+  "Av(12) by both:\n2: 1" => "line 2: expected a row of the form LENGTH, DESCENTS: COUNTS"
+}
+
+test "words that would change a claim's meaning aren't ignored" {
+  text = each("Av(1) = Av(1) = Av(12)", "Av(1) = Av(1) by peaks", "Av(1) by descents = Av(1)")
+  expect parse(text) fails BadDraft { .. }
+}
+
+test "a damaged draft is read or refused, without a panic" (position: u16, new_byte: u8?) {
+  var input = copy sample.bytes
+  index = Int(position) % input.size
+  if new_byte is some(byte) { input[index] = byte } else { input.truncate(index) }
+  _ = refusal(input.utf8_lossy())
+}
