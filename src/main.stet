@@ -3,20 +3,28 @@ import cli
 import io
 import system
 import ./comparison
+import ./draft { Claim }
 import ./groups
 import ./patterns { PatternSet }
 import ./report
 import ./tables { Refinement }
+import ./values
 
 // Counts the permutations that avoid sets of patterns. Write a set as 132,4321 or "Av(132, 4321)".
 type Command =
   | table(sets: Sets, Options)                 // print each set's counts
   | group(sets: Sets, Options)                 // group the sets whose counts match
   | compare(left: Text, right: Text, Options)  // find the first length at which two sets differ
+  // check the claims in a file, or in - for standard input
+  | check(draft: cli.FileOrDash, CheckOptions)
 
 data Options {
   through: Length = default_length,  // the greatest length to compute
   by: Refinement = :length,          // what to refine the counts by
+}
+
+data CheckOptions {
+  through: Length = default_length,  // the greatest length to compute
 }
 
 const default_length = 10
@@ -26,11 +34,13 @@ type Sets = List<Text> where it.size > 0
 
 Command is cli.Cli
 Options is cli.Cli { through as "-n --through N", by as "--by" }
+CheckOptions is cli.Cli { through as "-n --through N" }
 
 table Outcome | exit_code: u8 {
   passed      | 0
   failed      | 1
   bad_input   | 2
+  unchecked   | 3
 }
 
 fn parse_sets(texts: [Text]) -> List<PatternSet> { texts.map(text => patterns.parse_set(text)) }
@@ -50,10 +60,50 @@ fn print_groups(sets: [PatternSet], options: Options) -> Outcome {
   :passed
 }
 
-fn print_comparison(left: PatternSet, right: PatternSet, options: Options) -> Outcome {
+fn judge_equality(left: PatternSet, right: PatternSet, options: Options) -> (Outcome, Text) {
   verdict = comparison.compare(left, right, options.by, options.through)
-  Console.print(report.equality_text(left, right, options.by, verdict))
-  if verdict is :differs(_) { :failed } else { :passed }
+  outcome: Outcome = match verdict {
+    :proved(_) | :agrees_through(_) => :passed
+    :differs(_) => :failed
+  }
+
+  (outcome, report.equality_text(left, right, options.by, verdict))
+}
+
+fn judge_values(set: PatternSet, rows: [values.ClaimedRow], options: Options) -> (Outcome, Text) {
+  verdict = values.check(set, options.by, rows, options.through)
+  outcome: Outcome = match verdict {
+    :all_right => :passed
+    :unchecked_from(_) => :unchecked
+    :wrong(_) => :failed
+  }
+
+  (outcome, report.values_text(set, options.by, rows, verdict))
+}
+
+fn print_comparison(left: PatternSet, right: PatternSet, options: Options) -> Outcome {
+  (outcome, finding) = judge_equality(left, right, options)
+  Console.print(finding)
+  outcome
+}
+
+fn print_checks(claims: [Claim], through: Length) -> Outcome {
+  var outcomes = List<Outcome>()
+  for claimed in claims {
+    options = Options { through, by: claimed.by }
+    (outcome, finding) = match claimed.equals {
+      :other_set(other) => judge_equality(claimed.set, other, options)
+      :rows(rows) => judge_values(claimed.set, rows, options)
+    }
+
+    Console.print("line {claimed.line_number}: {finding}")
+    outcomes.push(outcome)
+  }
+
+  failed = outcomes.count(outcome => outcome is :failed)
+  unchecked = outcomes.count(outcome => outcome is :unchecked)
+  Console.print(report.summary_text(claims.size, failed, unchecked))
+  if failed > 0 { :failed } else if unchecked > 0 { :unchecked } else { :passed }
 }
 
 fn run(command: Command) -> Outcome {
@@ -62,13 +112,24 @@ fn run(command: Command) -> Outcome {
     :group(sets, options) => print_groups(parse_sets(sets), options)
     :compare(left, right, options) =>
       print_comparison(patterns.parse_set(left), patterns.parse_set(right), options)
+    :check(file, options) => {
+      // Bytes that aren't UTF-8 do no harm in a comment, and the parser refuses them anywhere else.
+      text = io.reader_or_stdin(file.path()).read_all().utf8_lossy()
+      print_checks(draft.parse(text), options.through)
+    }
   }
 }
 
 fn main() -> u8 {
   command = cli.read<Command>("avoid") catch e { return cli.report(e) }
   outcome = run(command) catch e {
-    return io.report(Outcome.bad_input.exit_code, "avoid: {system.unquoted_line(e.reason)}")
+    reason: Text = match e {
+      patterns.BadSet(bad) => bad.reason
+      draft.BadDraft(bad) => bad.reason
+      io.Error(error) => "{error}"
+    }
+
+    return io.report(Outcome.bad_input.exit_code, "avoid: {system.unquoted_line(reason)}")
   }
 
   outcome.exit_code

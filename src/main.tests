@@ -87,6 +87,52 @@ test "group says why each set is where it is" with scenarios {
     """)
 }
 
+const example_draft: [u8] = embed "../examples/draft.txt"
+
+test "check gives a finding for each claim in the example draft" with scenarios {
+  stdout = """
+    line 2: Av(132): the claimed values are right, the last at length 7
+    line 3: Av(1324): FAILS at length 7: claimed 2761, counted 2762
+    line 6: Av(132) = Av(213) by descents: holds at every length, by reversal and complement
+    line 7: Av(1342) = Av(2413): agrees through length 8, and isn't proved beyond it
+    line 8: Av(1234) = Av(1342): FAILS at length 6: 513 against 512
+    line 11: Av(132) by descents: FAILS at length 4 with 1 descent: claimed 5, counted 6
+    line 15: Av(1324) by inversions: UNCHECKED from length 12, with no failure before it (needs --through 12)
+    line 20: Av(123) by descents and inversions: the claimed values are right, the last at length 3
+    8 claims: 3 failed, 1 with unchecked values
+
+    """
+
+  scenarios.run(main, autostart: false, files: [("draft.txt", example_draft)], () => {
+    expect run_command("check draft.txt -n 8") == CommandResult { exit_code: 1, stdout }
+  })
+}
+
+test "check exits with 3 until it has counted far enough" with scenarios {
+  scenarios.run(main, autostart: false, () => {
+    expect run_command("check - -n 3", "Av(132) = 1, 2, 5, 14").exit_code == 3
+    expect run_command("check - -n 4", "Av(132) = 1, 2, 5, 14").exit_code == 0
+  })
+}
+
+test "check names both statistics of a wrong cell in a joint table" with scenarios {
+  stdout = """
+    line 1: Av(123) by descents and inversions: FAILS at length 3 with 1 descent and 2 inversions: claimed 3, counted 2
+    1 claim: 1 failed, 0 with unchecked values
+
+    """
+
+  expect_run("check -", CommandResult { exit_code: 1, stdout }, "Av(123) by both:\n3, 1: 0 2 3")
+}
+
+test "a draft that can't be read is refused before any claim is checked" with scenarios {
+  expect_refusal("check -", `line 2: "x" isn't a count`, "Av(12) = 1\nAv(21) = x")
+}
+
+test "a missing draft is refused" with scenarios {
+  expect_refusal("check missing.txt", `"missing.txt": no such file or folder`)
+}
+
 test "a bad set is refused before anything is counted" with scenarios {
   expect_refusal("table 132 1224", `"1224" isn't a permutation of 1 to 4`)
 }

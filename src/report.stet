@@ -5,6 +5,7 @@ import ./groups { Group }
 import ./patterns { PatternSet }
 import ./symmetries { Symmetry }
 import ./tables { Cell, Refinement, Table }
+import ./values { ClaimedRow }
 
 table qualifier(refinement: Refinement) -> Str {
   :length     => ""
@@ -80,6 +81,30 @@ pub fn equality_text(
   }
 
   "{left} = {right}{qualifier(refinement)}: {finding}"
+}
+
+pub fn values_text(
+  set: PatternSet,
+  refinement: Refinement,
+  rows: [ClaimedRow],
+  verdict: values.Verdict,
+) -> Text {
+  greatest = rows.map(row => row.length).max() else panic("a draft's tables have rows")
+  finding: Text = match verdict {
+    :all_right => "the claimed values are right, the last at length {greatest}"
+    :unchecked_from(length) =>
+      "UNCHECKED from length {length}, with no failure before it (needs --through {greatest})"
+    :wrong(found) => {
+      place = place_text(found.length, refinement, found.cell)
+      "FAILS at {place}: claimed {found.claimed}, counted {found.counted}"
+    }
+  }
+
+  "{set}{qualifier(refinement)}: {finding}"
+}
+
+pub fn summary_text(claims: Int, failed: Int, unchecked: Int) -> Text {
+  "{claims.with_noun("claim", "claims")}: {failed} failed, {unchecked} with unchecked values"
 }
 
 pub fn groups_text(all: [Group], refinement: Refinement) -> Text {
