@@ -29,7 +29,7 @@ data CheckOptions {
 
 const default_length = 10
 
-type Length = Size where it >= 1
+type Length = Int where 1 <= it <= 1 << 56  // Any Size but 0.
 type Sets = List<Text> where it.size > 0
 
 Command is cli.Cli
