@@ -15,3 +15,12 @@ expect_last_line "15 9694845" table 231 -n 15
 expect_last_line "10 2190688" table 12345
 expect_last_line "200 19901" table 132,321 -n 200
 expect_last_line "10 3628799" table 10.1.2.3.4.5.6.7.8.9
+
+# The 120 patterns of length 5 are known to fall into 16 Wilf classes.
+patterns=$(seq 12345 54321 | grep '^[1-5]*$' | grep -v '\(.\).*\1')
+"$PROGRAM" group $patterns > out
+groups=$(grep -c '^Group' out)
+[ "$groups" = 16 ] || { echo "expected 16 groups, but got $groups"; exit 1; }
+
+echo 'Av(1342) = 1 2 6 23 103 512 2740 15485 91245 555662 3475090 22214707' > draft.txt
+expect_last_line "1 claim: 0 failed, 0 with unchecked values" check draft.txt -n 12
