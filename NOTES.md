@@ -12,3 +12,11 @@
 4. A symmetry is offered as a proof only if it turns one set into the other and keeps the statistic that I asked about.
 5. A failed claim is shown at the smallest length where it fails.
 6. A value of mine is never called right unless it was computed and matches.
+
+## Other rules that a user would notice
+- Only classical patterns are read. One with dashes, such as 1-32, is refused, since it would mean a vincular pattern.
+- Tables are printed from length 1, without the zeros at the end of a row, or a joint table's rows that are all zero. A draft may still have a row for length 0, where the empty permutation is counted.
+- A mistake anywhere in a draft, or a draft with no claims, is refused before anything is counted.
+- An equality that a symmetry proves isn't counted at all.
+- Two sets whose avoiders both run out are still said to agree only through the computed length.
+- Groups are in the order of their first sets. Each later group says where it first differs from the earlier one that it matches longest.
