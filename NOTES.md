@@ -20,3 +20,4 @@
 - An equality that a symmetry proves isn't counted at all.
 - Two sets whose avoiders both run out are still said to agree only through the computed length.
 - Groups are in the order of their first sets. Each later group says where it first differs from the earlier one that it matches longest.
+- `-n` has no upper limit. `table` and `group` set aside memory for every length up to it, so one in the millions can run out of memory.

@@ -55,6 +55,6 @@ Proved, for every input:
 Only tested:
 - That the growth reaches each avoider once, with the right descents and inversions, and that these choose the right cell. It's compared with a brute-force model through length 7 or 8, and with published counts beyond that.
 - That the symmetries map avoiders to avoiders, that dropping redundant patterns changes nothing, and that `group` lists each set once.
-- Reading sets and drafts, the printed text and the exit codes.
+- Reading sets and drafts, choosing how far to count for claimed values, the printed text and the exit codes.
 
 Counts are 64-bit, and overflow is checked at run time.
