@@ -87,6 +87,26 @@ test "group says why each set is where it is" with scenarios {
     """)
 }
 
+test "group uses the statistic that's asked for" with scenarios {
+  expect_output("group 123 132 231 213 --by descents -n 4", 0, """
+    Group 1 by descents, with totals 1, 2, 5, 14
+      Av(123)
+
+    Group 2 by descents, with totals 1, 2, 5, 14
+      Av(132) first differs from Av(123) at length 3 with 0 descents: 1 against 0
+        Av(132) = Av(213) at every length, by reversal and complement
+      Av(231) agrees with Av(132) through length 4
+    """)
+  expect_output("group 132 231 312 --by inversions -n 3", 0, """
+    Group 1 by inversions, with totals 1, 2, 5
+      Av(132)
+
+    Group 2 by inversions, with totals 1, 2, 5
+      Av(231) first differs from Av(132) at length 3 with 1 inversion: 2 against 1
+        Av(231) = Av(312) at every length, by inverse
+    """)
+}
+
 const example_draft: [u8] = embed "../examples/draft.txt"
 
 test "check gives a finding for each claim in the example draft" with scenarios {
@@ -112,6 +132,20 @@ test "check exits with 3 until it has counted far enough" with scenarios {
   scenarios.run(main, autostart: false, () => {
     expect run_command("check - -n 3", "Av(132) = 1, 2, 5, 14").exit_code == 3
     expect run_command("check - -n 4", "Av(132) = 1, 2, 5, 14").exit_code == 0
+  })
+}
+
+test "check asks for the length that would cover every unchecked row" with scenarios {
+  stdout = """
+    line 1: Av(132): UNCHECKED from length 4, with no failure before it (needs --through 6)
+    1 claim: 0 failed, 1 with unchecked values
+
+    """
+
+  claims = "Av(132):\n5: 42\n6: 132\n4: 14\n2: 2"
+  scenarios.run(main, autostart: false, () => {
+    expect run_command("check - -n 3", claims) == CommandResult { exit_code: 3, stdout }
+    expect run_command("check - --through 6", claims).exit_code == 0
   })
 }
 

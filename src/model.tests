@@ -53,6 +53,15 @@ pub fn inversions(permutation: [Int]) -> Int {
   count
 }
 
+pub fn complement(permutation: [Int]) -> List<Int> {
+  permutation.map(entry => permutation.count(other => other >= entry))
+}
+
+// Lists the position of 1, then that of 2, and so on.
+pub fn inverse(permutation: [Int]) -> List<Int> {
+  List.filled_by(permutation.size, i => i + 1).sorted_by(position => permutation[position - 1])
+}
+
 // A set of up to four patterns, mostly of lengths 3 to 5, since shorter ones leave few avoiders.
 pub fn random_set(seed: u64) -> PatternSet {
   var rng = random.new(seed), patterns = List<Pattern>()
