@@ -1,5 +1,6 @@
 // These tests run the real main on a simulated machine.
 import server/scenarios { CommandResult, run_command }
+import ./model
 
 fn expect_run(arguments: Str, expected: CommandResult, input: [u8] = []) {
   scenarios.run(main, autostart: false, () => { expect run_command(arguments, input) == expected })
@@ -176,5 +177,111 @@ test "a bad command line exits with 2" with scenarios {
   scenarios.run(main, autostart: false, () => {
     ended = run_command(arguments)
     expect ended.exit_code == 2 and ended.stdout == ""
+  })
+}
+
+// The rest compare whole commands with the model, from the arguments to the printed text.
+
+fn numbers(text: Str) -> List<Int> {
+  text.words().map(word => word.to_int() else panic("a number"))
+}
+
+// Reads a printed table's rows back, and expects each length's to add up to its printed total.
+fn read_rows(printed: Str, by: Refinement) -> List<model.Row> {
+  var rows = List<model.Row>(), totals = List<Int>()
+  for line in printed.lines()[2..] {
+    (before_bar, after_bar) = line.cut('|')
+    labels = numbers(before_bar)
+    if labels.size >= 2 {
+      totals.push(labels[1])
+      expect labels[0] == totals.size
+    }
+
+    counts = if after_bar is some(text) { numbers(text) } else { [labels[1]] }
+    if counts == [0] { continue }
+    descents = if by is :both { labels[labels.size - 1] } else { 0 }
+    rows.push(model.Row { length: totals.size, descents, counts })
+  }
+
+  for index, total in totals {
+    expect total == rows.filter(row => row.length == index + 1).sum(row => row.counts.sum())
+  }
+
+  rows
+}
+
+test "table prints the model's counts" (seed: u64, by: Refinement) with scenarios {
+  set = model.random_set(seed)
+  scenarios.run(main, autostart: false, () => {
+    ended = run_command("table '{set}' --by {by.name} -n 5")
+    expect ended.exit_code == 0 and read_rows(ended.stdout, by) == model.rows(set, by, 5)
+  })
+}
+
+// Compare, group and check each have to part two sets where the model does.
+fn expect_model_parting(left: PatternSet, right: PatternSet, by: Refinement, through: Int) {
+  parting = model.first_differing_length(left, right, by, through)
+  scenarios.run(main, autostart: false, () => {
+    compared = run_command("compare '{left}' '{right}' --by {by.name} -n {through}")
+    checked = run_command("check - -n {through}", "{left} = {right} by {by.name}")
+    grouped = run_command("group '{left}' '{right}' --by {by.name} -n {through}").stdout
+    expect checked.stdout.starts_with("line 1: {compared.stdout}")
+    expect checked.exit_code == compared.exit_code
+    if parting is some(length) {
+      expect compared.exit_code == 1 and compared.stdout.contains("FAILS at length {length}")
+      expect grouped.contains("{right} first differs from {left} at length {length}")
+    } else if compared.stdout.contains("holds at every length") {
+      expect compared.exit_code == 0 and model.first_differing_length(left, right, by, 6) is none
+      expect grouped.contains("{left} = {right} at every length")
+    } else {
+      expect compared.exit_code == 0
+        and compared.stdout.contains("agrees through length {through},")
+      expect grouped.contains("{right} agrees with {left} through length {through}\n")
+    }
+  })
+}
+
+test "two random sets part where the model's do" (a: u64, b: u64, by: Refinement) with scenarios {
+  expect_model_parting(model.random_set(a), model.random_set(b), by, 2 + Int(a % 4))
+}
+
+// Random sets seldom agree for long, and these often do.
+test "two patterns of length 3 part where the model's do" with scenarios {
+  sets = model.permutations(3).map(pattern => PatternSet { patterns: [pattern] })
+  expect_model_parting(sets[each(0, 1, 3)], sets[each(0..6)], each(Refinement.all), 4)
+}
+
+// The longest rows come first, since a draft's may be in any order.
+fn draft_of(set: PatternSet, by: Refinement, rows: [model.Row]) -> Text {
+  var text = "{set} by {by.name}:\n"
+  for row in rows.reversed() {
+    label: Text = if by is :both { "{row.length}, {row.descents}" } else { "{row.length}" }
+    text += "{label}: {row.counts.map(count => "{count}").join(" ")}\n"
+  }
+
+  text
+}
+
+test "check accepts the model's table, and finds a slip in any cell" (
+  seed: u64,
+  by: Refinement,
+  row: u8,
+  column: u8,
+) with scenarios {
+  set = model.random_set(seed)
+  rows = model.rows(set, by, 5)
+  if rows.is_empty() { return }  // Av(1) has no rows to write.
+
+  var slipped = copy rows
+  edit wrong = slipped[Int(row) % rows.size]
+  (length, at) = (wrong.length, Int(column) % wrong.counts.size)
+  counted = wrong.counts[at]
+  wrong.counts[at] += 1
+  scenarios.run(main, autostart: false, () => {
+    expect run_command("check - -n 5", draft_of(set, by, rows)).exit_code == 0
+
+    ended = run_command("check - -n 5", draft_of(set, by, slipped))
+    expect ended.exit_code == 1 and ended.stdout.contains("FAILS at length {length}")
+    expect ended.stdout.contains(": claimed {counted + 1}, counted {counted}\n")
   })
 }

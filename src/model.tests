@@ -97,3 +97,26 @@ pub fn first_differing_length(a: PatternSet, b: PatternSet, by: Refinement, thro
 
   none
 }
+
+// A row of a table. Only the joint table has more than one for a length, by descents.
+pub data Row { length: Int, descents: Int, counts: List<Int> }
+
+// The rows that aren't all zero, from length 1, and without the zeros at their ends.
+pub fn rows(set: PatternSet, by: Refinement, through: Int) -> List<Row> {
+  var all = List<Row>()
+  for length in 1..=through {
+    found = distribution(set, by, length)
+    for descents in 0..if by is :both { length } else { 1 } {
+      in_row = found.filter(each => by is not :both or each[0] == descents)
+      columns = in_row.map(each => each.last() else 0)
+      last = columns.max() else continue
+      all.push(Row {
+        length,
+        descents,
+        counts: List.filled_by(last + 1, i => columns.count(c => c == i)),
+      })
+    }
+  }
+
+  all
+}
