@@ -20,7 +20,7 @@ pub fn permutations(length: Int) -> List<List<Int>> {
 
 fn ranks(values: [Int]) -> List<Int> { values.map(value => values.count(x => x <= value)) }
 
-fn contains(permutation: [Int], pattern: [Int]) -> Bool {
+pub fn contains(permutation: [Int], pattern: [Int]) -> Bool {
   for subset in 0..(1 << permutation.size) {
     if u64(subset).count_ones() != pattern.size { continue }
     var picked = List<Int>()
