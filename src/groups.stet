@@ -17,8 +17,19 @@ spec fn is_proved(family: Family, by: Refinement) -> Bool {
   }
 }
 
+spec fn times_listed(families: [Family], set: PatternSet) -> Int {
+  families.sum(family => Int(family.leader == set) + family.images.count(image => image.set == set))
+}
+
 // Groups, and the families in each, are in the order of their first sets.
 pub fn group(sets: [PatternSet], by: Refinement, through: Size) -> List<Group> {
+  // Each set is listed as often as it was given, and no group is empty.
+  claim every set: PatternSet {
+    result.sum(found => times_listed(found.families, set)) == sets.count(given => given == set)
+  }
+
+  claim every found in result { found.families.size > 0 }
+
   // Each set in a group was counted and matches it, or a symmetry ties it to one that was.
   claim every found in result {
     every family in found.families {
@@ -35,7 +46,12 @@ pub fn group(sets: [PatternSet], by: Refinement, through: Size) -> List<Group> {
   }
 
   var groups = List<Group>()
-  for family in families_of(sets, by) {
+  families = families_of(sets, by)
+  for done, family in families {
+    invariant every set: PatternSet {
+      groups.sum(found => times_listed(found.families, set)) == times_listed(families[..done], set)
+    }
+
     table = tabulate(family.leader, by, through)
     if groups.find_where(other => first_difference(other.table, table) is none) is some(at) {
       groups[at].families.push(family)
@@ -49,6 +65,9 @@ pub fn group(sets: [PatternSet], by: Refinement, through: Size) -> List<Group> {
 
 fn families_of(sets: [PatternSet], by: Refinement) -> List<Family> {
   claim every family in result { is_proved(family, by) }
+  claim every set: PatternSet {
+    times_listed(result, set) == sets.count(given => given == set)
+  }
 
   var families = List<Family>()
   for set in sets { join_family(edit families, set, by) }
@@ -56,6 +75,10 @@ fn families_of(sets: [PatternSet], by: Refinement) -> List<Family> {
 }
 
 fn join_family(edit families: List<Family>, set: PatternSet, by: Refinement) {
+  claim every other: PatternSet {
+    times_listed(families, other) == times_listed(old families, other) + Int(set == other)
+  }
+
   for at in 0..families.size {
     symmetry = symmetries.find_proof(families[at].leader, set, by) else continue
     families[at].images.push(Image { set, symmetry })
