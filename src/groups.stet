@@ -75,6 +75,8 @@ fn families_of(sets: [PatternSet], by: Refinement) -> List<Family> {
 }
 
 fn join_family(edit families: List<Family>, set: PatternSet, by: Refinement) {
+  proved require every family in families { is_proved(family, by) }
+  claim every family in families { is_proved(family, by) }
   claim every other: PatternSet {
     times_listed(families, other) == times_listed(old families, other) + Int(set == other)
   }

@@ -1,4 +1,5 @@
 // The search for a pattern inside a permutation, which is called the host.
+part proofs/occurrences
 
 // A demand that exactly `entries_before` of an occurrence's entries stand left of a site.
 // Site s is the gap just before position s of the host.
@@ -21,6 +22,21 @@ pub spec fn is_occurrence(host: [Int], pattern: [Int], positions: [Int]) -> Bool
   positions.size == pattern.size and begins_occurrence(host, pattern, positions)
 }
 
+// Lets a claim range over lists of any size, and not just those that fit in memory.
+pub spec data Sequence { items: List<Int> }
+
+// The specification's definition: some of the host's entries, read left to right, have the same
+// relative order as the pattern.
+pub spec fn has_pattern(host: [Int], pattern: [Int]) -> Bool {
+  opaque
+
+  any positions: Sequence { is_occurrence(host, pattern, positions.items) }
+}
+
+pub spec fn avoids(host: [Int], patterns: [List<Int>]) -> Bool {
+  every pattern in patterns { not has_pattern(host, pattern) }
+}
+
 pub spec fn obeys(positions: [Int], first: Split, second: Split) -> Bool {
   every i in 0..positions.size {
     (positions[i] < first.site) == (i < first.entries_before)
@@ -30,10 +46,13 @@ pub spec fn obeys(positions: [Int], first: Split, second: Split) -> Bool {
 
 pub fn contains(host: [Int], pattern: [Int]) -> Bool {
   // A pattern is found exactly when some of the host's entries have its relative order.
-  claim result == any positions: List<Int> { is_occurrence(host, pattern, positions) }
+  claim result == has_pattern(host, pattern)
 
   var chosen = List<Int>()
-  complete(host, pattern, Split {}, Split {}, edit chosen)
+  is_found = complete(host, pattern, Split {}, Split {}, edit chosen)
+  proof if is_found { exhibit(host, pattern, chosen) }
+  proof unfold has_pattern(host, pattern)
+  is_found
 }
 
 // Tries to extend the chosen positions to an occurrence that obeys both splits. If there's none,
@@ -53,9 +72,9 @@ pub fn complete(
   }
 
   // No occurrence is missed.
-  claim every positions: List<Int> {
-    if is_occurrence(host, pattern, positions) and obeys(positions, first, second) {
-      result or not (old chosen).is_prefix_of(positions)
+  claim every positions: Sequence {
+    if is_occurrence(host, pattern, positions.items) and obeys(positions.items, first, second) {
+      result or not (old chosen).is_prefix_of(positions.items)
     }
   }
 
@@ -71,19 +90,19 @@ pub fn complete(
     from = max(from, second.site)
   }
 
-  prove every positions: List<Int> {
-    if is_occurrence(host, pattern, positions) {
-      positions[next] + pattern.size - next <= host.size
+  prove every positions: Sequence {
+    if is_occurrence(host, pattern, positions.items) {
+      positions.items[next] + pattern.size - next <= host.size
     }
   } by {
-    leaves_room(host, pattern, positions, next)
+    leaves_room(host, pattern, positions.items, next)
   }
 
   for position in from..to {
     invariant chosen == old chosen
-    invariant every positions: List<Int> {
-      if is_occurrence(host, pattern, positions) and obeys(positions, first, second) {
-        positions[next] >= position or not chosen.is_prefix_of(positions)
+    invariant every positions: Sequence {
+      if is_occurrence(host, pattern, positions.items) and obeys(positions.items, first, second) {
+        positions.items[next] >= position or not chosen.is_prefix_of(positions.items)
       }
     }
 
@@ -101,13 +120,4 @@ inline fn keeps_order(host: [Int], pattern: [Int], chosen: [Int], value: Int) ->
   every i in 0..chosen.size {
     (host[chosen[i]] < value) == (pattern[i] < pattern[chosen.size])
   }
-}
-
-// An occurrence's entry stands far enough left for the later ones to follow it.
-proof fn leaves_room(host: [Int], pattern: [Int], positions: [Int], at: Int) {
-  require is_occurrence(host, pattern, positions), 0 <= at < pattern.size
-  claim positions[at] + pattern.size - at <= host.size
-  decreases pattern.size - at
-
-  if at + 1 < pattern.size { leaves_room(host, pattern, positions, at + 1) }
 }

@@ -1,5 +1,8 @@
 // Patterns, sets of forbidden patterns, and how they're written.
-import ./occurrences
+part proofs/patterns
+
+import ./occurrences { Sequence, avoids, has_pattern }
+import ./permutations { is_arrangement }
 
 // A permutation of 1 to n, where n is at least 1.
 pub type Pattern = List<Int> where is_pattern(it)
@@ -53,11 +56,23 @@ fn parse_entries(word: Str) -> List<Int>? {
 // The patterns that contain no other of the set, sorted and without repeats. They forbid the same
 // permutations as the whole set does.
 pub fn PatternSet.basis(self) -> List<Pattern> {
+  claim every host: Sequence { avoids(host.items, result) == avoids(host.items, @patterns) }
+
   var basis = @patterns.filter(pattern => {
     not @patterns.any(other => other.size < pattern.size and occurrences.contains(pattern, other))
   })
 
   basis.sort()
   basis.dedup()
+  prove every pattern in basis { @patterns.has(pattern) }
+  prove every pattern in @patterns { basis.has(pattern) or is_redundant(pattern, @patterns) }
+  prove every host: Sequence {
+    every pattern in @patterns {
+      if avoids(host.items, basis) { not has_pattern(host.items, pattern) }
+    }
+  } by {
+    basis_forbids(host.items, pattern, basis, @patterns)
+  }
+
   basis
 }
