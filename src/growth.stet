@@ -6,14 +6,22 @@
 // occurrence. So the search only has to look in the parent for the rest of the pattern.
 import ./occurrences { Split }
 import ./patterns { Pattern, PatternSet }
+import ./permutations { grown, is_arrangement }
 
 pub data Statistics { descents: Size = 0, inversions: Size = 0 }
+
+pub spec fn Statistics.describe(self, entries: [Int]) -> Bool {
+  @descents == permutations.descents(entries) and @inversions == permutations.inversions(entries)
+}
 
 pub type Avoider {
   pub readonly entries: List<Int>,
   pub readonly open_sites: List<Size>,
   pub readonly statistics: Statistics,
 }
+  // It's a permutation, and its descents and inversions are right.
+  claim is_arrangement(@entries) and @statistics.describe(@entries)
+  claim every site in @open_sites { site <= @entries.size }
 
 // A forbidden pattern without its two largest entries, and where those stood.
 type Obstacle {
@@ -30,6 +38,7 @@ pub type Tree { pub readonly root: Avoider, obstacles: List<Obstacle> }
 
 pub fn Tree.new(set: PatternSet) -> Tree {
   basis = set.basis()
+  proof permutations.of_nothing()
 
   // The pattern 1 has no second entry, and closes the only site there is.
   open_sites: List<Size> = if basis.any(pattern => pattern.size == 1) { [] } else { [0] }
@@ -52,6 +61,10 @@ fn obstacle_of(pattern: Pattern) -> Obstacle? {
 
 // The statistics of the child that has its largest entry at this site.
 pub fn Avoider.statistics_after(self, site: Size) -> Statistics {
+  proved require site <= @entries.size
+  claim result.describe(grown(@entries, site))
+
+  proof permutations.after_inserting(@entries, site, @entries.size + 1)
   smaller_after = @entries.size - site
   splits_descent = 0 < site < @entries.size and @entries[site - 1] > @entries[site]
   Statistics {
@@ -62,6 +75,9 @@ pub fn Avoider.statistics_after(self, site: Size) -> Statistics {
 
 // Inserts the next largest entry at one of the parent's open sites.
 pub fn Tree.child(self, parent: Avoider, site: Size) -> Avoider {
+  proved require site <= parent.entries.size
+  claim result.entries == grown(parent.entries, site)
+
   var open_sites = List<Size>(), scratch = List<Int>()
   open_sites.reserve(parent.open_sites.size + 1)
   for next_site in parent.open_sites {
@@ -75,6 +91,8 @@ pub fn Tree.child(self, parent: Avoider, site: Size) -> Avoider {
   }
 
   entries = parent.entries[..site] + [parent.entries.size + 1] + parent.entries[site..]
+  prove entries == grown(parent.entries, site)
+  proof permutations.grows_an_arrangement(parent.entries, site)
   Avoider { entries, open_sites, statistics: parent.statistics_after(site) }
 }
 

@@ -1,11 +1,25 @@
 // The mathematics that the claims about counts are stated in. None of it is compiled.
-part proofs/permutations
+part proofs/permutations, proofs/statistics
 
 // Whether the entries are the numbers from 1 to n, in some order.
 pub spec fn is_arrangement(entries: [Int]) -> Bool {
   (every i in 0..entries.size { 1 <= entries[i] <= entries.size }) and every j in 0..entries.size {
     every i in 0..j { entries[i] != entries[j] }
   }
+}
+
+// How many entries are greater than the next one.
+pub spec fn descents(entries: [Int]) -> Int {
+  opaque
+
+  range_list(1, entries.size).count(i => entries[i - 1] > entries[i])
+}
+
+// How many pairs of entries have the greater one first.
+pub spec fn inversions(entries: [Int]) -> Int {
+  opaque
+
+  range_list(0, entries.size).sum(j => entries[..j].count(earlier => earlier > entries[j]))
 }
 
 pub spec fn inserted(items: [Int], site: Int, item: Int) -> List<Int> {
