@@ -17,6 +17,10 @@ fn Tally.add(edit self, statistics: Statistics, count: Int) {
   @total += count
 }
 
+spec fn are_grown(tree: Tree, avoiders: [Avoider]) -> Bool {
+  every avoider in avoiders { avoider.is_grown_for(tree.basis) }
+}
+
 // Returns a tally for each length from 0 to `through`.
 pub fn count(set: PatternSet, through: Size) -> List<Tally> {
   claim result.size == through + 1
@@ -27,6 +31,8 @@ pub fn count(set: PatternSet, through: Size) -> List<Tally> {
 
   var level: List<Avoider> = if through > 0 { [tree.root] } else { [] }
   while 0 < level.size < parallel_width {
+    invariant are_grown(tree, level)
+
     var children = List<Avoider>()
     for parent in level { visit(tree, parent, edit tallies, edit children) }
     level = children
@@ -46,6 +52,8 @@ pub fn count(set: PatternSet, through: Size) -> List<Tally> {
 
 // Goes depth first, so that memory doesn't grow with the counts.
 fn count_descendants(tree: Tree, ancestor: Avoider, edit tallies: [Tally]) {
+  proved require ancestor.is_grown_for(tree.basis)
+
   var pending: List<Avoider> = [ancestor]
   while pending.pop() is some(parent) { visit(tree, parent, edit tallies, edit pending) }
 }
@@ -53,6 +61,9 @@ fn count_descendants(tree: Tree, ancestor: Avoider, edit tallies: [Tally]) {
 // Counts a parent's children, and adds them to `pending` unless they have the last length. Those
 // are most of the tree, and are counted without being built.
 fn visit(tree: Tree, parent: Avoider, edit tallies: [Tally], edit pending: List<Avoider>) {
+  proved require parent.is_grown_for(tree.basis) and are_grown(tree, pending)
+  claim are_grown(tree, pending)
+
   length = parent.entries.size + 1
   for site in parent.open_sites {
     tallies[length].add(parent.statistics_after(site), 1)
