@@ -1,7 +1,8 @@
 // Decides a conjecture that two sets have the same table.
+import ./counts { Cell, Refinement }
 import ./patterns { PatternSet }
 import ./symmetries { Symmetry }
-import ./tables { Breakdown, Cell, Refinement, Table, tabulate }
+import ./tables { Breakdown, Table, tabulate }
 
 pub data Difference { length: Size, cell: Cell, left: Int, right: Int }
 

@@ -1,6 +1,6 @@
 // Reads a draft's claims. README.md describes how they're written.
+import ./counts { Refinement }
 import ./patterns { PatternSet }
-import ./tables { Refinement }
 import ./values { ClaimedRow, Numeral }
 
 pub data Claim { line_number: Int, set: PatternSet, by: Refinement, equals: Expected }

@@ -1,8 +1,9 @@
 // Sorts sets into groups whose tables match.
 import ./comparison { Difference, agree_below, first_difference }
+import ./counts { Refinement }
 import ./patterns { PatternSet }
 import ./symmetries { Symmetry }
-import ./tables { Refinement, Table, tabulate }
+import ./tables { Table, tabulate }
 
 // Sets that are proved to match at every length, so that only the leader has to be counted.
 pub data Family { leader: PatternSet, images: List<Image> = [] }

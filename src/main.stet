@@ -3,11 +3,12 @@ import cli
 import io
 import system
 import ./comparison
+import ./counts { Refinement }
 import ./draft { Claim }
 import ./groups
 import ./patterns { PatternSet }
 import ./report
-import ./tables { Refinement }
+import ./tables
 import ./values
 
 // Counts the permutations that avoid sets of patterns. Write a set as 132,4321 or "Av(132, 4321)".

@@ -1,8 +1,8 @@
 // A slow model, written from the definitions. It lists every permutation and tries every
 // subsequence, and calls none of the program's functions.
 import random
+import ./counts { Refinement }
 import ./patterns { Pattern, PatternSet }
-import ./tables { Refinement }
 
 // Every permutation of 1 to `length`, in dictionary order.
 pub fn permutations(length: Int) -> List<List<Int>> {

@@ -37,6 +37,7 @@ pub spec fn inserted(items: [Int], site: Int, item: Int) -> List<Int> {
 // Inserts the next largest entry.
 pub spec fn grown(entries: [Int], site: Int) -> List<Int> {
   require 0 <= site <= entries.size
+  claim result.size == entries.size + 1
 
   inserted(entries, site, entries.size + 1)
 }

@@ -1,10 +1,11 @@
 // The wording and layout of all that the commands print.
 import unicode
 import ./comparison { Difference }
+import ./counts { Cell, Refinement }
 import ./groups { Group }
 import ./patterns { PatternSet }
 import ./symmetries { Symmetry }
-import ./tables { Cell, Refinement, Table }
+import ./tables { Table }
 import ./values { ClaimedRow }
 
 table qualifier(refinement: Refinement) -> Str {

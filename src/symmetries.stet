@@ -1,7 +1,7 @@
 // The eight symmetries that reversal, complement and inverse generate. Each one maps a set's
 // avoiders onto its image's at every length, but only some keep descents or inversions.
+import ./counts { Refinement }
 import ./patterns { Pattern, PatternSet }
-import ./tables { Refinement }
 
 // The steps are applied in the order of the columns.
 pub table Symmetry            | inverts: Bool | reverses: Bool | complements: Bool {

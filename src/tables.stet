@@ -1,21 +1,8 @@
 // Lays out a set's counts by the statistics that the user asked for.
 import ./census { Tally }
+import ./counts { Cell, Refinement }
 import ./growth { Statistics }
 import ./patterns { PatternSet }
-
-pub type Refinement = length | descents | inversions | both
-
-pub data Cell { row: Size = 0, column: Size = 0 }
-
-// Only the joint table has more than one row for a length.
-pub fn Refinement.cell(self, statistics: Statistics) -> Cell {
-  match self {
-    :length => Cell {}
-    :descents => Cell { column: statistics.descents }
-    :inversions => Cell { column: statistics.inversions }
-    :both => Cell { row: statistics.descents, column: statistics.inversions }
-  }
-}
 
 // One length's part of a table. Zeros at the end of a row aren't stored.
 pub type Breakdown { pub readonly total: Int, pub readonly rows: List<List<Int>> }

@@ -1,6 +1,7 @@
 // Checks the values that a draft claims for one set.
+import ./counts { Cell, Refinement }
 import ./patterns { PatternSet }
-import ./tables { Breakdown, Cell, Refinement, Table }
+import ./tables { Breakdown, Table }
 
 // A claimed value stays as it's written, since a draft may have values that no Int can hold.
 pub type Numeral = Text where it.size > 0 and it.bytes.all(byte => byte.is_digit())
