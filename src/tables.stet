@@ -1,18 +1,12 @@
 // Lays out a set's counts by the statistics that the user asked for.
-import ./census { Tally }
+import ./census { Tally, belonging }
 import ./counts { Cell, Refinement }
-import ./growth { Statistics }
 import ./patterns { PatternSet }
 
 // One length's part of a table. Zeros at the end of a row aren't stored.
 pub type Breakdown { pub readonly total: Int, pub readonly rows: List<List<Int>> }
   // Every refined table adds up exactly to its plain count.
   claim @rows.sum(row => row.sum()) == @total
-
-// How many of the tallied permutations have statistics that belong in a cell.
-spec fn belonging(entries: [MapEntry<Statistics, Int>], refinement: Refinement, cell: Cell) -> Int {
-  entries.sum(entry => if refinement.cell(entry.key) == cell { entry.value } else { 0 })
-}
 
 pub fn Breakdown.new(tally: Tally, refinement: Refinement) -> Breakdown {
   spec entries = tally.counts.entry_list()

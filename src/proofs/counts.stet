@@ -154,3 +154,21 @@ proof fn skips_only_zeros(
     skips_only_zeros(entries, earlier, end - 1, forbidden, place)
   }
 }
+
+pub proof fn same_avoiders_same_count(these: [List<Int>], those: [List<Int>], place: Place) {
+  require every host: Sequence { avoids(host.items, these) == avoids(host.items, those) }
+  claim true_count(these, place) == true_count(those, place)
+
+  prove every each in permutations(place.length) { avoids(each, these) == avoids(each, those) } by {
+    host = Sequence { items: each }
+    prove avoids(host.items, these) == avoids(host.items, those)
+  }
+
+  count_same(
+    permutations(place.length),
+    each => avoids(each, these) and belongs(each, place.by, place.cell),
+    each => avoids(each, those) and belongs(each, place.by, place.cell),
+  )
+  unfold true_count(these, place)
+  unfold true_count(those, place)
+}
