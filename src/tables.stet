@@ -1,6 +1,6 @@
 // Lays out a set's counts by the statistics that the user asked for.
-import ./census { Tally, belonging }
-import ./counts { Cell, Refinement }
+import ./census { Tally, belonging, tallied }
+import ./counts { Cell, Place, Refinement, true_count }
 import ./patterns { PatternSet }
 
 // One length's part of a table. Zeros at the end of a row aren't stored.
@@ -52,12 +52,40 @@ pub fn Breakdown.width(self, row: Size) -> Size {
 // A breakdown for each length that was computed, starting at length 0.
 pub type Table = List<Breakdown>
 
+// Every cell has the number of avoiders that belong in it, at each length that the table has.
+pub spec fn is_true_table(table: Table, set: PatternSet, by: Refinement) -> Bool {
+  every length in 0..table.size {
+    every cell: Cell {
+      table[length].count(cell) == true_count(set.patterns, Place { length, by, cell })
+    }
+  }
+}
+
 pub fn refine(tallies: [Tally], refinement: Refinement) -> Table {
+  claim result.size == tallies.size
+  claim every length in 0..result.size {
+    result[length].total == tallied(tallies, Place { length, by: :length, cell: Cell {} })
+      and every cell: Cell {
+        result[length].count(cell) == tallied(tallies, Place { length, by: refinement, cell })
+      }
+  }
+
+  prove every length in 0..tallies.size {
+    tallies[length].total == tallied(tallies, Place { length, by: :length, cell: Cell {} })
+  } by {
+    census.total_is_plain_count(tallies, length)
+  }
+
   tallies.map(tally => Breakdown(tally, refinement))
 }
 
 pub fn tabulate(set: PatternSet, refinement: Refinement, through: Size) -> Table {
-  claim result.size == through + 1
+  claim result.size == through + 1 and is_true_table(result, set, refinement)
+
+  // The total that's printed beside a refined row is the plain count.
+  claim every length in 0..=through {
+    result[length].total == true_count(set.patterns, Place { length, by: :length, cell: Cell {} })
+  }
 
   refine(census.count(set, through), refinement)
 }

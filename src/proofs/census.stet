@@ -86,3 +86,8 @@ proof fn by_every_open_site(tree: Tree, parent: Avoider, place: Place) {
     )
   }
 }
+
+pub proof fn total_is_plain_count(tallies: [Tally], length: Int) {
+  require 0 <= length < tallies.size
+  claim tallies[length].total == tallied(tallies, Place { length, by: :length, cell: Cell {} })
+}
