@@ -1,5 +1,5 @@
 // Decides a conjecture that two sets have the same table.
-import ./counts { Cell, Refinement }
+import ./counts { Cell, Place, Refinement, agree_at, true_count }
 import ./patterns { PatternSet }
 import ./symmetries { Symmetry }
 import ./tables { Breakdown, Table, tabulate }
@@ -25,6 +25,20 @@ pub spec fn is_first_difference(left: Table, right: Table, found: Difference) ->
     and agree_below(left, right, found.length)
 }
 
+// The two numbers are the sets' true counts, and the sets agree at every smaller length.
+pub spec fn first_differ(
+  left: PatternSet,
+  right: PatternSet,
+  by: Refinement,
+  found: Difference,
+) -> Bool {
+  place = Place { length: found.length, by, cell: found.cell }
+  found.left == true_count(left.patterns, place)
+    and found.right == true_count(right.patterns, place)
+    and found.left != found.right
+    and every length in 0..found.length { agree_at(left.patterns, right.patterns, by, length) }
+}
+
 // Counts to greater and greater lengths, so that an early difference is found quickly however
 // large `through` is.
 pub fn compare(left: PatternSet, right: PatternSet, by: Refinement, through: Size) -> Verdict {
@@ -33,14 +47,12 @@ pub fn compare(left: PatternSet, right: PatternSet, by: Refinement, through: Siz
 
   // Any other agreement is reported only through the length that was computed.
   claim if result is :agrees_through(n) {
-    n == through and agree_below(tabulate(left, by, n), tabulate(right, by, n), n + 1)
+    n == through and every length in 0..=n { agree_at(left.patterns, right.patterns, by, length) }
   }
 
   // A difference is real, and there's none at a smaller length.
   claim if result is :differs(found) {
-    any n in 0..=through {
-      is_first_difference(tabulate(left, by, n), tabulate(right, by, n), found)
-    }
+    found.length <= through and first_differ(left, right, by, found)
   }
 
   if symmetries.find_proof(left, right, by) is some(symmetry) { return :proved(symmetry) }

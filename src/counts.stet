@@ -40,3 +40,10 @@ pub spec fn true_count(forbidden: [List<Int>], place: Place) -> Int {
   permutations(place.length)
     .count(each => avoids(each, forbidden) and belongs(each, place.by, place.cell))
 }
+
+// Two sets truly have the same table at this length.
+pub spec fn agree_at(left: [List<Int>], right: [List<Int>], by: Refinement, length: Int) -> Bool {
+  every cell: Cell {
+    true_count(left, Place { length, by, cell }) == true_count(right, Place { length, by, cell })
+  }
+}

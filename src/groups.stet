@@ -1,9 +1,9 @@
 // Sorts sets into groups whose tables match.
-import ./comparison { Difference, agree_below, first_difference }
+import ./comparison { Difference, agree_below, first_difference, is_first_difference }
 import ./counts { Refinement }
 import ./patterns { PatternSet }
 import ./symmetries { Symmetry }
-import ./tables { Table, tabulate }
+import ./tables { Table, is_true_table, tabulate }
 
 // Sets that are proved to match at every length, so that only the leader has to be counted.
 pub data Family { leader: PatternSet, images: List<Image> = [] }
@@ -33,9 +33,8 @@ pub fn group(sets: [PatternSet], by: Refinement, through: Size) -> List<Group> {
 
   // Each set in a group was counted and matches it, or a symmetry ties it to one that was.
   claim every found in result {
-    every family in found.families {
-      is_proved(family, by)
-        and agree_below(found.table, tabulate(family.leader, by, through), through + 1)
+    found.table.size == through + 1 and every family in found.families {
+      is_proved(family, by) and is_true_table(found.table, family.leader, by)
     }
   }
 
@@ -95,6 +94,12 @@ pub fn Group.first_set(self) -> PatternSet { @families[0].leader }
 
 // Of the other groups, the one that matches this one for longest, and where the two part.
 pub fn Group.closest(self, others: [Group]) -> (PatternSet, Difference)? {
+  claim if result is some((set, found)) {
+    any other in others {
+      set == other.first_set() and is_first_difference(@table, other.table, found)
+    }
+  }
+
   partings =
     others.filter_map(other => some((other.first_set(), try first_difference(@table, other.table))))
   partings.min_by(((_, difference)) => -difference.length)

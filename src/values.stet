@@ -1,5 +1,5 @@
 // Checks the values that a draft claims for one set.
-import ./counts { Cell, Refinement }
+import ./counts { Cell, Place, Refinement, true_count }
 import ./patterns { PatternSet }
 import ./tables { Breakdown, Table }
 
@@ -31,15 +31,66 @@ spec fn refutes(found: Mismatch, claimed: ClaimedRow, actual: Breakdown) -> Bool
   found.length == claimed.length
     and found.cell.row == claimed.row
     and found.counted == actual.count(found.cell)
-    and not allows(claimed, found.cell.column, found.counted)
+    and quotes(found, claimed)
+}
+
+// The mismatch gives the value that the row has for its column, and the row rules out its count.
+spec fn quotes(found: Mismatch, claimed: ClaimedRow) -> Bool {
+  column = found.cell.column
+  not allows(claimed, column, found.counted)
+    and if column < claimed.values.size {
+      found.claimed == claimed.values[column]
+    } else {
+      found.claimed == "0"
+    }
 }
 
 spec fn is_confirmed(claimed: ClaimedRow, table: Table) -> Bool {
   claimed.length < table.size and is_right(claimed, table[claimed.length])
 }
 
+// The row says nothing but the truth about the set's avoiders.
+spec fn is_true_of(claimed: ClaimedRow, set: PatternSet, by: Refinement) -> Bool {
+  every cell: Cell {
+    if cell.row == claimed.row {
+      allows(claimed, cell.column, true_count(set.patterns, Place {
+        length: claimed.length,
+        by,
+        cell,
+      }))
+    }
+  }
+}
+
 // Counts only as far as the rows need, and never past `through`.
 pub fn check(set: PatternSet, by: Refinement, rows: [ClaimedRow], through: Size) -> Verdict {
+  // Values are called right only if they're all within the limit, and true.
+  claim if result is :all_right {
+    every claimed in rows { claimed.length <= through and is_true_of(claimed, set, by) }
+  }
+
+  // A failure sets a value of hers against the true count, and her smaller lengths are all true.
+  claim if result is :wrong(found) {
+    found.length <= through
+      and found.counted
+        == true_count(set.patterns, Place { length: found.length, by, cell: found.cell })
+      and (any claimed in rows {
+        claimed.length == found.length and claimed.row == found.cell.row and quotes(found, claimed)
+      })
+      and every claimed in rows {
+        claimed.length >= found.length or is_true_of(claimed, set, by)
+      }
+  }
+
+  // Only rows beyond the limit are left unchecked, and all those before them are true.
+  claim if result is :unchecked_from(length) {
+    length > through
+      and (any claimed in rows { claimed.length == length })
+      and every claimed in rows {
+        claimed.length >= length or (claimed.length <= through and is_true_of(claimed, set, by))
+      }
+  }
+
   needed = rows.map(claimed => claimed.length).filter(length => length <= through).max() else 0
   judge(rows, tables.tabulate(set, by, needed))
 }
