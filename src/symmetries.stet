@@ -1,7 +1,12 @@
 // The eight symmetries that reversal, complement and inverse generate. Each one maps a set's
 // avoiders onto its image's at every length, but only some keep descents or inversions.
+part proofs/symmetries
+
 import ./counts { Refinement }
+import ./images { complement, inverse }
+import ./occurrences { Sequence, avoids, has_pattern }
 import ./patterns { Pattern, PatternSet }
+import ./permutations { is_arrangement }
 
 // The steps are applied in the order of the columns.
 pub table Symmetry            | inverts: Bool | reverses: Bool | complements: Bool {
@@ -15,10 +20,42 @@ pub table Symmetry            | inverts: Bool | reverses: Bool | complements: Bo
   inverse_reversal_complement | true          | true           | true
 }
 
+pub spec fn Symmetry.image(self, entries: [Int]) -> List<Int> {
+  opaque
+
+  first = if @inverts { inverse(entries) } else { entries }
+  second = if @reverses { first.reversed() } else { first }
+  if @complements { complement(second) } else { second }
+}
+
+// A permutation avoids the first set exactly when its image avoids the second.
+pub spec fn Symmetry.carries(self, from: PatternSet, to: PatternSet) -> Bool {
+  opaque
+
+  every host: Sequence {
+    if is_arrangement(host.items) {
+      avoids(host.items, from.patterns) == avoids(@image(host.items), to.patterns)
+    }
+  }
+}
+
 pub fn Symmetry.apply(self, pattern: Pattern) -> Pattern {
+  claim result == @image(pattern)
+
+  proof patterns.is_an_arrangement(pattern)
+  proof images.inverse_swaps(pattern)
   var image: List<Int> = pattern
   if @inverts {
-    for position, entry in pattern { image[entry - 1] = position + 1 }
+    for position, entry in pattern {
+      invariant image.size == pattern.size
+      invariant every i in 0..image.size {
+        inverse(pattern)[i] > position or image[i] == inverse(pattern)[i]
+      }
+
+      image[entry - 1] = position + 1
+    }
+
+    prove image == inverse(pattern)
   }
 
   if @reverses { image.reverse() }
@@ -38,7 +75,23 @@ pub fn Symmetry.keeps(self, refinement: Refinement) -> Bool {
 
 // Whether it turns one set into the other, once their redundant patterns are dropped.
 pub fn Symmetry.maps(self, from: PatternSet, to: PatternSet) -> Bool {
-  from.basis().map(pattern => @apply(pattern)).sorted() == to.basis()
+  claim if result { @carries(from, to) }
+
+  (these, those) = (from.basis(), to.basis())
+  mapped = these.map(pattern => @apply(pattern)).sorted()
+  proof if mapped == those {
+    prove every pattern in these {
+      any other in those { other == @image(pattern) }
+    }
+
+    prove every other in those {
+      any pattern in these { other == @image(pattern) }
+    }
+
+    carries_by_bases(self, from, to, these, those)
+  }
+
+  mapped == those
 }
 
 // The simplest symmetry which proves that two sets have the same table at every length.
