@@ -1,8 +1,9 @@
 // Reversal, complement and inverse as mathematics, and what each keeps. None of it is compiled.
-part proofs/images
+part proofs/images, proofs/image_statistics
 
 import ./occurrences { Sequence, exhibit, has_pattern, is_occurrence }
-import ./permutations { is_arrangement }
+import ./permutations { descents, inversions, is_arrangement }
+import ./sums
 
 pub spec fn complement(entries: [Int]) -> List<Int> {
   opaque

@@ -2,7 +2,7 @@
 // avoiders onto its image's at every length, but only some keep descents or inversions.
 part proofs/symmetries
 
-import ./counts { Refinement }
+import ./counts { Cell, Place, Refinement, belongs, true_count }
 import ./images { complement, inverse }
 import ./occurrences { Sequence, avoids, has_pattern }
 import ./patterns { Pattern, PatternSet }
@@ -39,6 +39,19 @@ pub spec fn Symmetry.carries(self, from: PatternSet, to: PatternSet) -> Bool {
   }
 }
 
+// Every permutation belongs in the same cell as its image.
+pub spec fn Symmetry.preserves(self, by: Refinement) -> Bool {
+  opaque
+
+  every host: Sequence {
+    every cell: Cell {
+      if is_arrangement(host.items) {
+        belongs(@image(host.items), by, cell) == belongs(host.items, by, cell)
+      }
+    }
+  }
+}
+
 pub fn Symmetry.apply(self, pattern: Pattern) -> Pattern {
   claim result == @image(pattern)
 
@@ -66,6 +79,9 @@ pub fn Symmetry.apply(self, pattern: Pattern) -> Pattern {
 // Reversal and complement each turn descents into ascents and inversions into non-inversions, so it
 // takes both or neither. The inverse keeps inversions but not descents: 2413 has one, and 3142 two.
 pub fn Symmetry.keeps(self, refinement: Refinement) -> Bool {
+  claim if result { @preserves(refinement) }
+
+  proof what_is_preserved(self, refinement)
   match refinement {
     :length => true
     :inversions => @reverses == @complements

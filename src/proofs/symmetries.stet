@@ -57,3 +57,37 @@ proof fn carries_by_bases(
     prove avoids(image.items, those) == avoids(image.items, to.patterns)
   }
 }
+
+proof fn keeps_statistics(symmetry: Symmetry, entries: [Int]) {
+  require is_arrangement(entries), symmetry.reverses == symmetry.complements
+
+  spec image = symmetry.image(entries)
+  claim permutations.inversions(image) == permutations.inversions(entries)
+  claim symmetry.inverts or permutations.descents(image) == permutations.descents(entries)
+
+  unfold symmetry.image(entries)
+  images.inverse_keeps_inversions(entries)
+  images.reversal_and_complement_keep_both(entries)
+  images.reversal_and_complement_keep_both(inverse(entries))
+}
+
+proof fn what_is_preserved(symmetry: Symmetry, by: Refinement) {
+  spec is_balanced = symmetry.reverses == symmetry.complements
+  claim if by is :length or (is_balanced and (by is :inversions or not symmetry.inverts)) {
+    symmetry.preserves(by)
+  }
+
+  unfold symmetry.preserves(by)
+  if is_balanced {
+    prove every host: Sequence {
+      if is_arrangement(host.items) {
+        permutations.inversions(symmetry.image(host.items)) == permutations.inversions(host.items)
+          and (symmetry.inverts
+            or permutations.descents(symmetry.image(host.items))
+              == permutations.descents(host.items))
+      }
+    } by {
+      keeps_statistics(symmetry, host.items)
+    }
+  }
+}
