@@ -43,7 +43,7 @@ pub spec fn first_differ(
 // large `through` is.
 pub fn compare(left: PatternSet, right: PatternSet, by: Refinement, through: Size) -> Verdict {
   // Agreement at every length is reported only with a symmetry that proves it.
-  claim if result is :proved(symmetry) { symmetry.keeps(by) and symmetry.maps(left, right) }
+  claim if result is :proved(symmetry) { symmetry.proves(left, right, by) }
 
   // Any other agreement is reported only through the length that was computed.
   claim if result is :agrees_through(n) {

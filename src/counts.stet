@@ -47,3 +47,9 @@ pub spec fn agree_at(left: [List<Int>], right: [List<Int>], by: Refinement, leng
     true_count(left, Place { length, by, cell }) == true_count(right, Place { length, by, cell })
   }
 }
+
+pub spec fn always_agree(left: [List<Int>], right: [List<Int>], by: Refinement) -> Bool {
+  every place: Place {
+    if place.by == by { true_count(left, place) == true_count(right, place) }
+  }
+}

@@ -13,9 +13,7 @@ pub data Image { set: PatternSet, symmetry: Symmetry }
 pub data Group { table: Table, families: List<Family> }
 
 spec fn is_proved(family: Family, by: Refinement) -> Bool {
-  every image in family.images {
-    image.symmetry.keeps(by) and image.symmetry.maps(family.leader, image.set)
-  }
+  every image in family.images { image.symmetry.proves(family.leader, image.set, by) }
 }
 
 spec fn times_listed(families: [Family], set: PatternSet) -> Int {

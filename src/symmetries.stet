@@ -2,11 +2,12 @@
 // avoiders onto its image's at every length, but only some keep descents or inversions.
 part proofs/symmetries
 
-import ./counts { Cell, Place, Refinement, belongs, true_count }
+import ./counts { Cell, Place, Refinement, always_agree, belongs, true_count }
 import ./images { complement, inverse }
 import ./occurrences { Sequence, avoids, has_pattern }
 import ./patterns { Pattern, PatternSet }
-import ./permutations { is_arrangement }
+import ./permutations { is_arrangement, permutations }
+import ./sums
 
 // The steps are applied in the order of the columns.
 pub table Symmetry            | inverts: Bool | reverses: Bool | complements: Bool {
@@ -50,6 +51,13 @@ pub spec fn Symmetry.preserves(self, by: Refinement) -> Bool {
       }
     }
   }
+}
+
+// The symmetry is a sound argument, and the two sets do have the same table at every length.
+pub spec fn Symmetry.proves(self, from: PatternSet, to: PatternSet, by: Refinement) -> Bool {
+  opaque
+
+  @carries(from, to) and @preserves(by) and always_agree(from.patterns, to.patterns, by)
 }
 
 pub fn Symmetry.apply(self, pattern: Pattern) -> Pattern {
@@ -113,12 +121,16 @@ pub fn Symmetry.maps(self, from: PatternSet, to: PatternSet) -> Bool {
 // The simplest symmetry which proves that two sets have the same table at every length.
 pub fn find_proof(from: PatternSet, to: PatternSet, refinement: Refinement) -> Symmetry? {
   claim if result is some(symmetry) { symmetry.keeps(refinement) and symmetry.maps(from, to) }
+  claim if result is some(symmetry) { symmetry.proves(from, to, refinement) }
   claim if result is none {
     every symmetry in Symmetry.all { not (symmetry.keeps(refinement) and symmetry.maps(from, to)) }
   }
 
   for symmetry in Symmetry.all {
-    if symmetry.keeps(refinement) and symmetry.maps(from, to) { return symmetry }
+    if symmetry.keeps(refinement) and symmetry.maps(from, to) {
+      proof is_a_proof(symmetry, from, to, refinement)
+      return symmetry
+    }
   }
 
   none

@@ -91,3 +91,102 @@ proof fn what_is_preserved(symmetry: Symmetry, by: Refinement) {
     }
   }
 }
+
+spec fn Symmetry.undo(self, entries: [Int]) -> List<Int> {
+  second = if @complements { complement(entries) } else { entries }
+  first = if @reverses { second.reversed() } else { second }
+  if @inverts { inverse(first) } else { first }
+}
+
+proof fn can_be_undone(symmetry: Symmetry, entries: [Int]) {
+  require is_arrangement(entries)
+
+  spec image = symmetry.image(entries)
+  claim is_arrangement(image) and image.size == entries.size and symmetry.undo(image) == entries
+
+  unfold symmetry.image(entries)
+  images.inverse_undoes_itself(entries)
+  first = if symmetry.inverts { inverse(entries) } else { entries }
+  images.reversal_undoes_itself(first)
+  images.complement_undoes_itself(if symmetry.reverses { first.reversed() } else { first })
+}
+
+// The images of a length's permutations are the same permutations, in another order.
+proof fn reorders_permutations(symmetry: Symmetry, length: Int) {
+  require length >= 0
+
+  spec all = permutations(length)
+  spec moved = all.map(each => symmetry.image(each))
+  claim sums.are_distinct(moved) and sums.are_among(moved, all)
+
+  permutations.lists_only_arrangements(length)
+  prove every each in all { all.count_of(each) <= 1 } by {
+    permutations.lists_each_once(length, each)
+  }
+
+  sums.counted_once_are_distinct(all)
+  prove every i in 0..all.size {
+    symmetry.undo(moved[i]) == all[i] and all.count_of(moved[i]) == 1
+  } by {
+    can_be_undone(symmetry, all[i])
+    permutations.lists_each_once(length, moved[i])
+  }
+
+  prove every image in moved {
+    any other in all { identical(other, image) }
+  } by {
+    count_of_identical(all, image)
+  }
+}
+
+spec fn weight(entries: [Int], set: PatternSet, place: Place) -> Int {
+  Int(avoids(entries, set.patterns) and belongs(entries, place.by, place.cell))
+}
+
+proof fn count_is_a_sum(set: PatternSet, place: Place) {
+  require place.length >= 0
+  claim true_count(set.patterns, place)
+    == permutations(place.length).sum(each => weight(each, set, place))
+
+  unfold true_count(set.patterns, place)
+}
+
+proof fn keeps_count(symmetry: Symmetry, from: PatternSet, to: PatternSet, place: Place) {
+  require symmetry.carries(from, to), symmetry.preserves(place.by)
+  claim true_count(from.patterns, place) == true_count(to.patterns, place)
+
+  if place.length < 0 { return }
+  all = permutations(place.length)
+  permutations.lists_only_arrangements(place.length)
+  prove every each in all {
+    weight(each, from, place) == weight(symmetry.image(each), to, place)
+  } by {
+    unfold symmetry.carries(from, to)
+    unfold symmetry.preserves(place.by)
+    host = Sequence { items: each }
+    prove avoids(host.items, from.patterns) == avoids(symmetry.image(host.items), to.patterns)
+    prove belongs(symmetry.image(host.items), place.by, place.cell)
+      == belongs(host.items, place.by, place.cell)
+  }
+
+  moved = all.map(each => symmetry.image(each))
+  prove all.sum(each => weight(each, from, place)) == moved.sum(each => weight(each, to, place))
+  reorders_permutations(symmetry, place.length)
+  sums.reorder(moved, all, each => weight(each, to, place))
+  count_is_a_sum(from, place)
+  count_is_a_sum(to, place)
+}
+
+proof fn is_a_proof(symmetry: Symmetry, from: PatternSet, to: PatternSet, by: Refinement) {
+  require symmetry.carries(from, to), symmetry.preserves(by)
+  claim symmetry.proves(from, to, by)
+
+  unfold symmetry.proves(from, to, by)
+  prove every place: Place {
+    if place.by == by {
+      true_count(from.patterns, place) == true_count(to.patterns, place)
+    }
+  } by {
+    keeps_count(symmetry, from, to, place)
+  }
+}
