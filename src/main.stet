@@ -3,7 +3,7 @@ import cli
 import io
 import system
 import ./comparison
-import ./counts { Refinement }
+import ./counts { Refinement, agree_at }
 import ./draft { Claim }
 import ./groups
 import ./patterns { PatternSet }
@@ -62,6 +62,17 @@ fn print_groups(sets: [PatternSet], options: Options) -> Outcome {
 }
 
 fn judge_equality(left: PatternSet, right: PatternSet, options: Options) -> (Outcome, Text) {
+  // An equality passes exactly when it's true through the length that was asked for.
+  claim if result.0 is :passed {
+    every length in 0..=options.through {
+      agree_at(left.patterns, right.patterns, options.by, length)
+    }
+  } else {
+    result.0 is :failed and any length in 0..=options.through {
+      not agree_at(left.patterns, right.patterns, options.by, length)
+    }
+  }
+
   verdict = comparison.compare(left, right, options.by, options.through)
   outcome: Outcome = match verdict {
     :proved(_) | :agrees_through(_) => :passed
@@ -72,6 +83,16 @@ fn judge_equality(left: PatternSet, right: PatternSet, options: Options) -> (Out
 }
 
 fn judge_values(set: PatternSet, rows: [values.ClaimedRow], options: Options) -> (Outcome, Text) {
+  // Values pass exactly when they're all true and within that length, and fail only if one is
+  // false.
+  claim (result.0 is :passed) == every row in rows {
+    row.length <= options.through and values.is_true_of(row, set, options.by)
+  }
+
+  claim (result.0 is :failed) == any row in rows {
+    row.length <= options.through and not values.is_true_of(row, set, options.by)
+  }
+
   verdict = values.check(set, options.by, rows, options.through)
   outcome: Outcome = match verdict {
     :all_right => :passed

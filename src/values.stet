@@ -50,7 +50,7 @@ spec fn is_confirmed(claimed: ClaimedRow, table: Table) -> Bool {
 }
 
 // The row says nothing but the truth about the set's avoiders.
-spec fn is_true_of(claimed: ClaimedRow, set: PatternSet, by: Refinement) -> Bool {
+pub spec fn is_true_of(claimed: ClaimedRow, set: PatternSet, by: Refinement) -> Bool {
   every cell: Cell {
     if cell.row == claimed.row {
       allows(claimed, cell.column, true_count(set.patterns, Place {
