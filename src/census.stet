@@ -149,7 +149,6 @@ fn count_descendants(tree: Tree, ancestors: [Avoider], through: Size) -> List<Ta
 
   var tallies = no_tallies(through), pending = copy ancestors
   while pending.pop() is some(parent) {
-    invariant are_grown(tree, pending) and tallies.size == through + 1
     invariant every place: Place {
       if place.length <= through {
         tallied(tallies, place) + owed(tree, pending, place) == owed(tree, ancestors, place)
@@ -178,7 +177,6 @@ fn visit(tree: Tree, parent: Avoider, edit tallies: [Tally], edit pending: List<
 
   length = parent.entries.size + 1
   for done, site in parent.open_sites {
-    invariant are_grown(tree, pending)
     invariant every place: Place {
       if place.length < tallies.size {
         tallied(tallies, place) + owed(tree, pending, place)
@@ -194,8 +192,6 @@ fn visit(tree: Tree, parent: Avoider, edit tallies: [Tally], edit pending: List<
         == by_way_of(tree, parent, parent.open_sites[..done], place)
           + Int(place.length == length and place.by.cell(statistics) == place.cell)
           + below(tree, grown(parent.entries, site), place)
-    } by {
-      one_more_site(tree, parent, done, statistics, place)
     }
 
     record(edit tallies, length, statistics, 1)
@@ -215,11 +211,6 @@ fn merge(edit sum: [Tally], part: [Tally]) {
   }
 
   for length, tally in part {
-    invariant every place: Place {
-      tallied(sum, place)
-        == tallied(old sum, place) + if place.length < length { tallied(part, place) } else { 0 }
-    }
-
     spec before = sum
     entries = tally.counts.entry_list()
     for done, entry in entries {

@@ -3,7 +3,7 @@ part proofs/counts
 
 import ./growth { Avoider, Statistics }
 import ./insertion
-import ./occurrences { Sequence, avoids }
+import ./occurrences { avoids }
 import ./permutations { children, descents, grown, inversions, permutations }
 
 pub type Refinement = length | descents | inversions | both

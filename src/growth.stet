@@ -89,7 +89,6 @@ fn obstacle_of(pattern: Pattern) -> Obstacle? {
 
   proof patterns.is_an_arrangement(pattern)
   proof permutations.has_every_value(pattern)
-  prove pattern.has(pattern.size) and (pattern.size == 1 or pattern.has(pattern.size - 1))
   largest = try pattern.find(pattern.size)
   second = try pattern.find(pattern.size - 1)
   proof drops_two_largest(pattern, largest, second)
@@ -149,14 +148,12 @@ pub fn Tree.child(self, parent: Avoider, site: Size) -> Avoider {
   }
 
   entries = parent.entries[..site] + [parent.entries.size + 1] + parent.entries[site..]
-  prove entries == grown(parent.entries, site)
   prove every open in 0..=child.size {
     if avoids(grown(child, open), @basis) { parent.open_sites.has(site_in_parent(open, site)) }
   } by {
     stays_closed(parent.entries, site, open, @basis)
   }
 
-  proof permutations.grows_an_arrangement(parent.entries, site)
   Avoider { entries, open_sites, statistics: parent.statistics_after(site) }
 }
 
@@ -180,13 +177,11 @@ fn Tree.is_blocked(
       not @obstacles[i].blocks(parent.entries, site, next_site, side)
     }
 
-    proof unfold obstacle.blocks(parent.entries, site, next_site, side)
     if obstacle.largest_side != side { continue }
     second = Split { site, entries_before: obstacle.entries_before_second }
     largest = Split { site: next_site, entries_before: obstacle.entries_before_largest }
     scratch.clear()
     if occurrences.complete(parent.entries, obstacle.rest, second, largest, edit scratch) {
-      proof exhibit_block(obstacle, parent.entries, site, next_site, scratch)
       return true
     }
   }

@@ -49,24 +49,6 @@ pub proof fn extends_occurrence(host: [Int], site: Int, rest: [Int], at: Int, po
     grown(rest, at),
     inserted(lifted(positions, site), at, site),
   )
-
-  (child, pattern) = (grown(host, site), grown(rest, at))
-  longer = inserted(lifted(positions, site), at, site)
-  prove every i in 0..longer.size { 0 <= longer[i] < child.size }
-  prove every i in 0..longer.size {
-    child[longer[i]]
-      == if i < at {
-        host[positions[i]]
-      } else if i == at {
-        child.size
-      } else {
-        host[positions[i - 1]]
-      }
-  }
-
-  prove every j in 0..longer.size {
-    every i in 0..j { longer[i] < longer[j] }
-  }
 }
 
 // An occurrence that leaves out the new entry was there before.
@@ -74,11 +56,6 @@ pub proof fn was_there(host: [Int], site: Int, pattern: [Int], positions: [Int])
   require 0 <= site <= host.size
   require is_occurrence(grown(host, site), pattern, positions), not positions.has(site)
   claim is_occurrence(host, pattern, lowered(positions, site))
-
-  before = lowered(positions, site)
-  prove every i in 0..before.size {
-    0 <= before[i] < host.size and host[before[i]] == grown(host, site)[positions[i]]
-  }
 }
 
 // An occurrence that uses the new entry has it as its largest, and the rest was there before.
@@ -88,29 +65,9 @@ pub proof fn rest_was_there(host: [Int], site: Int, rest: [Int], at: Int, positi
   claim positions[at] == site
   claim is_occurrence(host, rest, lowered(positions.without(at), site))
   claim are_split(lowered(positions.without(at), site), site, at)
-
-  (child, pattern) = (grown(host, site), grown(rest, at))
-  if positions.find(site) is some(used) {
-    prove child[positions[used]] == host.size + 1 and pattern[at] == rest.size + 1
-    prove if used != at {
-      child[positions[at]] <= host.size and pattern[used] <= rest.size
-    }
-
-    prove used == at
-  }
-
-  others = positions.without(at)
-  prove every i in 0..others.size {
-    others[i] == positions[if i < at { i } else { i + 1 }]
-      and rest[i] == pattern[if i < at { i } else { i + 1 }]
-  }
-
-  prove are_split(others, site, at) and not others.has(site)
-  prove is_occurrence(child, rest, others)
-  was_there(host, site, rest, others)
 }
 
-// A grandchild has its parent's sibling as a pattern, if it grew at that sibling's site.
+// A grandchild has as a pattern the sibling of its parent that grew at the same site as it did.
 pub proof fn has_sibling(host: [Int], site: Int, next_site: Int, child_site: Int) {
   require is_arrangement(host), 0 <= site <= host.size, 0 <= child_site <= host.size + 1
   require next_site == if child_site <= site { child_site } else { child_site - 1 }
@@ -118,12 +75,5 @@ pub proof fn has_sibling(host: [Int], site: Int, next_site: Int, child_site: Int
 
   everything = range_list(0, host.size)
   in_child = lifted(everything, site)
-  permutations.grows_an_arrangement(host, site)
-  prove is_occurrence(grown(host, site), host, in_child)
   extends_occurrence(grown(host, site), child_site, host, next_site, in_child)
-  exhibit(
-    grown(grown(host, site), child_site),
-    grown(host, next_site),
-    inserted(lifted(in_child, child_site), next_site, child_site),
-  )
 }

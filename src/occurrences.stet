@@ -49,10 +49,7 @@ pub fn contains(host: [Int], pattern: [Int]) -> Bool {
   claim result == has_pattern(host, pattern)
 
   var chosen = List<Int>()
-  is_found = complete(host, pattern, Split {}, Split {}, edit chosen)
-  proof if is_found { exhibit(host, pattern, chosen) }
-  proof unfold has_pattern(host, pattern)
-  is_found
+  complete(host, pattern, Split {}, Split {}, edit chosen)
 }
 
 // Tries to extend the chosen positions to an occurrence that obeys both splits. If there's none,

@@ -65,16 +65,13 @@ pub proof fn lists_each_once(length: Int, entries: [Int]) {
     == Int(is_arrangement(entries) and entries.size == length)
   decreases length
 
-  unfold permutations(length)
   if length > 0 {
     lists_only_arrangements(length)
     if is_arrangement(entries) and entries.size == length {
       has_every_value(entries)
       if entries.find(length) is some(site) {
         parent = entries.without(site)
-        has_a_parent(entries, site)
         lists_each_once(length - 1, parent)
-        lists_only_arrangements(length - 1)
         prove every other in permutations(length - 1) {
           children(other).count_of(entries) == Int(other == parent)
         } by {

@@ -21,27 +21,7 @@ pub proof fn reorder<T: Exact>(items: [T], all: [T], term: fn(T) -> Int) {
   if items.size > 0 {
     (earlier, last) = (items[..items.size - 1], items[items.size - 1])
     if all.find_where(other => identical(other, last)) is some(at) {
-      prove every i in 0..all.size {
-        i == at or identical(all.without(at)[if i < at { i } else { i - 1 }], all[i])
-      }
-
       reorder(earlier, all.without(at), term)
-      sum_without(all, at, term)
     }
-  }
-}
-
-pub proof fn counted_once_are_distinct<T: Exact>(items: [T]) {
-  require every item in items { items.count_of(item) <= 1 }
-  claim are_distinct(items)
-
-  prove every j in 0..items.size {
-    every i in 0..j { not identical(items[i], items[j]) }
-  } by {
-    prove identical(items, items[..j] + items[j..])
-    count_of_concat(items[..j], items[j..], items[j])
-    count_of_identical(items[..j], items[j])
-    count_of_identical(items[j..], items[j])
-    prove identical(items[..j][i], items[i]) and identical(items[j..][0], items[j])
   }
 }

@@ -68,15 +68,12 @@ pub fn Symmetry.apply(self, pattern: Pattern) -> Pattern {
   var image: List<Int> = pattern
   if @inverts {
     for position, entry in pattern {
-      invariant image.size == pattern.size
       invariant every i in 0..image.size {
         inverse(pattern)[i] > position or image[i] == inverse(pattern)[i]
       }
 
       image[entry - 1] = position + 1
     }
-
-    prove image == inverse(pattern)
   }
 
   if @reverses { image.reverse() }
@@ -103,17 +100,7 @@ pub fn Symmetry.maps(self, from: PatternSet, to: PatternSet) -> Bool {
 
   (these, those) = (from.basis(), to.basis())
   mapped = these.map(pattern => @apply(pattern)).sorted()
-  proof if mapped == those {
-    prove every pattern in these {
-      any other in those { other == @image(pattern) }
-    }
-
-    prove every other in those {
-      any pattern in these { other == @image(pattern) }
-    }
-
-    carries_by_bases(self, from, to, these, those)
-  }
+  proof if mapped == those { carries_by_bases(self, from, to, these, those) }
 
   mapped == those
 }

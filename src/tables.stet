@@ -72,8 +72,6 @@ pub fn refine(tallies: [Tally], refinement: Refinement) -> Table {
 
   prove every length in 0..tallies.size {
     tallies[length].total == tallied(tallies, Place { length, by: :length, cell: Cell {} })
-  } by {
-    census.total_is_plain_count(tallies, length)
   }
 
   tallies.map(tally => Breakdown(tally, refinement))

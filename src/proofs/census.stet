@@ -19,15 +19,6 @@ spec fn by_way_of(tree: Tree, parent: Avoider, sites: [Int], place: Place) -> In
   sites.sum(site => child_share(parent.entries, site, tree.basis, place))
 }
 
-proof fn splits_share(tree: Tree, entries: [Int], statistics: Statistics, place: Place) {
-  require avoids(entries, tree.basis), statistics.describe(entries)
-  claim share(entries, tree.basis, place)
-    == Int(place.length == entries.size and place.by.cell(statistics) == place.cell)
-      + below(tree, entries, place)
-
-  unfold share(entries, tree.basis, place)
-}
-
 proof fn root_has_it_all(tree: Tree, set: PatternSet, place: Place) {
   require every host: Sequence {
     avoids(host.items, tree.basis) == avoids(host.items, set.patterns)
@@ -37,57 +28,12 @@ proof fn root_has_it_all(tree: Tree, set: PatternSet, place: Place) {
     == Int(place.length == 0 and place.by.cell(tree.root.statistics) == place.cell)
       + below(tree, tree.root.entries, place)
 
-  unfold tree.root.is_grown_for(tree.basis)
-  splits_share(tree, tree.root.entries, tree.root.statistics, place)
   counts.all_grow_from_nothing(tree.basis, place)
-  counts.same_avoiders_same_count(tree.basis, set.patterns, place)
-}
-
-proof fn one_more_site(
-  tree: Tree,
-  parent: Avoider,
-  done: Int,
-  statistics: Statistics,
-  place: Place,
-) {
-  require parent.is_grown_for(tree.basis), 0 <= done < parent.open_sites.size
-
-  spec child = grown(parent.entries, parent.open_sites[done])
-
-  require statistics.describe(child)
-
-  claim by_way_of(tree, parent, parent.open_sites[..done + 1], place)
-    == by_way_of(tree, parent, parent.open_sites[..done], place)
-      + Int(place.length == child.size and place.by.cell(statistics) == place.cell)
-      + below(tree, child, place)
-
-  unfold parent.is_grown_for(tree.basis)
-  splits_share(tree, child, statistics, place)
 }
 
 proof fn by_every_open_site(tree: Tree, parent: Avoider, place: Place) {
   require parent.is_grown_for(tree.basis)
   claim by_way_of(tree, parent, parent.open_sites, place) == below(tree, parent.entries, place)
 
-  if parent.entries.size < place.length {
-    counts.open_sites_have_it_all(parent, tree.basis, place)
-  } else {
-    prove every site in parent.open_sites {
-      child_share(parent.entries, site, tree.basis, place) == 0
-    } by {
-      unfold share(grown(parent.entries, site), tree.basis, place)
-    }
-
-    sum_bounds(
-      parent.open_sites,
-      site => child_share(parent.entries, site, tree.basis, place),
-      0,
-      0,
-    )
-  }
-}
-
-pub proof fn total_is_plain_count(tallies: [Tally], length: Int) {
-  require 0 <= length < tallies.size
-  claim tallies[length].total == tallied(tallies, Place { length, by: :length, cell: Cell {} })
+  if parent.entries.size < place.length { counts.open_sites_have_it_all(parent, tree.basis, place) }
 }

@@ -35,13 +35,7 @@ pub spec fn child_share(entries: [Int], site: Int, forbidden: [List<Int>], place
 pub proof fn all_grow_from_nothing(forbidden: [List<Int>], place: Place) {
   claim share([], forbidden, place) == true_count(forbidden, place)
 
-  if place.length >= 0 {
-    shares_add_up(0, forbidden, place)
-    unfold permutations(0)
-  } else {
-    unfold share([], forbidden, place)
-    unfold true_count(forbidden, place)
-  }
+  if place.length >= 0 { shares_add_up(0, forbidden, place) }
 }
 
 proof fn shares_add_up(length: Int, forbidden: [List<Int>], place: Place) {
@@ -53,11 +47,9 @@ proof fn shares_add_up(length: Int, forbidden: [List<Int>], place: Place) {
   permutations.lists_only_arrangements(length)
   if length == place.length {
     shares_at_the_end(permutations(length), forbidden, place)
-    unfold true_count(forbidden, place)
   } else {
     shares_add_up(length + 1, forbidden, place)
     shares_pass_to_children(permutations(length), forbidden, place)
-    unfold permutations(length + 1)
   }
 }
 
@@ -67,10 +59,7 @@ proof fn shares_at_the_end(level: [List<Int>], forbidden: [List<Int>], place: Pl
     == level.count(each => avoids(each, forbidden) and belongs(each, place.by, place.cell))
   decreases level.size
 
-  if level.last() is some(last) {
-    shares_at_the_end(level[..level.size - 1], forbidden, place)
-    unfold share(last, forbidden, place)
-  }
+  if level.last() is some(last) { shares_at_the_end(level[..level.size - 1], forbidden, place) }
 }
 
 proof fn shares_pass_to_children(level: [List<Int>], forbidden: [List<Int>], place: Place) {
@@ -95,7 +84,6 @@ proof fn has_no_share(entries: [Int], forbidden: [List<Int>], place: Place) {
   claim share(entries, forbidden, place) == 0
   decreases place.length - entries.size
 
-  unfold share(entries, forbidden, place)
   if entries.size < place.length {
     prove every site in 0..=entries.size { share(grown(entries, site), forbidden, place) == 0 } by {
       prove every pattern in forbidden {
@@ -108,8 +96,6 @@ proof fn has_no_share(entries: [Int], forbidden: [List<Int>], place: Place) {
 
       has_no_share(grown(entries, site), forbidden, place)
     }
-
-    skips_only_zeros(entries, [], entries.size + 1, forbidden, place)
   }
 }
 
@@ -119,8 +105,6 @@ pub proof fn open_sites_have_it_all(parent: Avoider, forbidden: [List<Int>], pla
   claim parent.open_sites.sum(site => child_share(parent.entries, site, forbidden, place))
     == share(parent.entries, forbidden, place)
 
-  unfold share(parent.entries, forbidden, place)
-  unfold parent.is_grown_for(forbidden)
   prove every site in 0..=parent.entries.size {
     parent.open_sites.has(site) or share(grown(parent.entries, site), forbidden, place) == 0
   } by {
@@ -147,28 +131,8 @@ proof fn skips_only_zeros(
     == share_left_of(entries, end, forbidden, place)
   decreases end
 
-  prove if sites.size > 0 { 0 <= sites[0] < end }
-
   if end > 0 {
     earlier = if sites.last() == end - 1 { sites[..sites.size - 1] } else { sites }
     skips_only_zeros(entries, earlier, end - 1, forbidden, place)
   }
-}
-
-pub proof fn same_avoiders_same_count(these: [List<Int>], those: [List<Int>], place: Place) {
-  require every host: Sequence { avoids(host.items, these) == avoids(host.items, those) }
-  claim true_count(these, place) == true_count(those, place)
-
-  prove every each in permutations(place.length) { avoids(each, these) == avoids(each, those) } by {
-    host = Sequence { items: each }
-    prove avoids(host.items, these) == avoids(host.items, those)
-  }
-
-  count_same(
-    permutations(place.length),
-    each => avoids(each, these) and belongs(each, place.by, place.cell),
-    each => avoids(each, those) and belongs(each, place.by, place.cell),
-  )
-  unfold true_count(these, place)
-  unfold true_count(those, place)
 }

@@ -41,36 +41,10 @@ spec fn Obstacle.blocks(self, entries: [Int], site: Int, next_site: Int, side: S
     and any positions: Sequence { @is_at(entries, site, next_site, positions.items) }
 }
 
-proof fn exhibit_block(
-  obstacle: Obstacle,
-  entries: [Int],
-  site: Int,
-  next_site: Int,
-  positions: [Int],
-) {
-  require obstacle.is_at(entries, site, next_site, positions)
-  claim obstacle.blocks(entries, site, next_site, obstacle.largest_side)
-
-  found = Sequence { items: positions }
-  prove obstacle.is_at(entries, site, next_site, found.items)
-  unfold obstacle.blocks(entries, site, next_site, obstacle.largest_side)
-}
-
 proof fn in_the_shortest(pattern: Pattern) {
   claim not has_pattern([], pattern) and has_pattern(grown([], 0), pattern) == (pattern.size == 1)
 
-  unfold has_pattern([], pattern)
-  unfold has_pattern(grown([], 0), pattern)
   if pattern.size == 1 { occurrences.exhibit(grown([], 0), pattern, [0]) }
-  prove every positions: Sequence { not is_occurrence([], pattern, positions.items) } by {
-    if is_occurrence([], pattern, positions.items) { prove positions.items[0] < 0 }
-  }
-
-  prove every positions: Sequence {
-    if is_occurrence(grown([], 0), pattern, positions.items) { pattern.size == 1 }
-  } by {
-    if pattern.size > 1 { prove positions.items[0] < positions.items[1] }
-  }
 }
 
 proof fn drops_two_largest(pattern: [Int], largest: Int, second: Int) {
@@ -84,23 +58,14 @@ proof fn drops_two_largest(pattern: [Int], largest: Int, second: Int) {
 
   permutations.has_a_parent(pattern, largest)
   parent = pattern.without(largest)
-  prove parent[second_at] == parent.size
-  permutations.has_a_parent(parent, second_at)
   filter_without(pattern, largest, entry => entry < pattern.size - 1)
   filter_without(parent, second_at, entry => entry < pattern.size - 1)
   filter_all(parent.without(second_at), entry => entry < pattern.size - 1)
-  prove rest == parent.without(second_at)
 }
 
 proof fn filter_without(items: [Int], at: Int, keep: fn(Int) -> Bool) {
   require 0 <= at < items.size, not keep(items[at])
   claim items.without(at).filter(keep) == items.filter(keep)
-
-  prove items == items[..at] + [items[at]] + items[at + 1..]
-
-  filter_join(items[..at], [items[at]], keep)
-  filter_join(items[..at] + [items[at]], items[at + 1..], keep)
-  filter_join(items[..at], items[at + 1..], keep)
 }
 
 // A site that's closed in a parent stays closed in its children.
@@ -137,18 +102,9 @@ proof fn block_makes_pattern(
 
   shift = Int(obstacle.largest_side is :right)
   (second, largest) = (obstacle.entries_before_second, obstacle.entries_before_largest + shift)
-  insertion.extends_occurrence(entries, site, obstacle.rest, second, positions)
   (child, shorter) = (grown(entries, site), grown(obstacle.rest, second))
   in_child = inserted(lifted(positions, site), second, site)
-  permutations.grows_an_arrangement(entries, site)
-  permutations.grows_an_arrangement(obstacle.rest, second)
-  prove are_split(in_child, next_site + shift, largest)
   insertion.extends_occurrence(child, next_site + shift, shorter, largest, in_child)
-  occurrences.exhibit(
-    grown(child, next_site + shift),
-    grown(shorter, largest),
-    inserted(lifted(in_child, next_site + shift), largest, next_site + shift),
-  )
 }
 
 // An occurrence in a grandchild leaves out one of the two new entries, or has them as its largest.
@@ -171,35 +127,28 @@ proof fn pattern_makes_block(
   second = obstacle.entries_before_second
   largest = obstacle.entries_before_largest + Int(obstacle.largest_side is :right)
   (child, shorter) = (grown(entries, site), grown(obstacle.rest, second))
-  permutations.grows_an_arrangement(entries, site)
-  permutations.grows_an_arrangement(obstacle.rest, second)
+
+  // Without the largest entry, it's an occurrence in the child.
   if not positions.has(child_site) {
     insertion.was_there(child, child_site, obstacle.pattern(), positions)
-    occurrences.exhibit(child, obstacle.pattern(), lowered(positions, child_site))
     return
   }
 
   insertion.rest_was_there(child, child_site, shorter, largest, positions)
   in_child = lowered(positions.without(largest), child_site)
+
+  // Without the second largest, it's an occurrence in the child's sibling.
   if not in_child.has(site) {
     insertion.was_there(entries, site, shorter, in_child)
     in_parent = lowered(in_child, site)
-    prove are_split(in_parent, next_site, largest)
     insertion.extends_occurrence(entries, next_site, shorter, largest, in_parent)
-    in_sibling = inserted(lifted(in_parent, next_site), largest, next_site)
-    occurrences.exhibit(grown(entries, next_site), obstacle.pattern(), in_sibling)
     return
   }
 
+  // With both, the other entries are the obstacle's.
   insertion.rest_was_there(entries, site, obstacle.rest, second, in_child)
   others = in_child.without(second)
-  prove obstacle.largest_side == side
-  prove every i in 0..others.size {
-    others[i] == in_child[if i < second { i } else { i + 1 }]
-  }
-
   prove are_split(lowered(others, site), next_site, obstacle.entries_before_largest)
-  exhibit_block(obstacle, entries, site, next_site, lowered(others, site))
 }
 
 // A site that's open in a parent closes in a child exactly when an obstacle blocks it.
@@ -225,8 +174,6 @@ proof fn closes_only_by_obstacle(
   prove every obstacle in tree.obstacles {
     has_pattern(grandchild, obstacle.pattern()) == obstacle.blocks(entries, site, next_site, side)
   } by {
-    unfold has_pattern(grandchild, obstacle.pattern())
-    unfold obstacle.blocks(entries, site, next_site, side)
     prove every positions: Sequence {
       if is_occurrence(grandchild, obstacle.pattern(), positions.items) {
         obstacle.blocks(entries, site, next_site, side)

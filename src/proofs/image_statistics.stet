@@ -27,18 +27,12 @@ proof fn count_by_either_end(entries: [Int]) {
   claim inversions(entries) == positions.sum(j => ending_at(entries, j))
   claim inversions(entries) == positions.sum(i => starting_at(entries, i))
 
-  unfold inversions(entries)
   prove every j in positions {
     entries[..j].count(earlier => earlier > entries[j]) == ending_at(entries, j)
   } by {
     ending_at_is_a_count(entries, j, entries.size)
   }
 
-  sum_same(
-    positions,
-    j => entries[..j].count(earlier => earlier > entries[j]),
-    j => ending_at(entries, j),
-  )
   sum_by_rows_or_columns(
     positions,
     positions,
@@ -57,7 +51,6 @@ proof fn sum_is_moved(moved: [Int], from: Int, term: fn(Int) -> Int, moved_term:
 
   prove every at in moved { positions[at - from] == at }
   sums.reorder(moved, positions, moved_term)
-  prove every end in 0..=moved.size { positions[..end].sum(term) == moved[..end].sum(moved_term) }
 }
 
 // Moving the positions turns each inversion of one list into one of the other, with its ends
@@ -87,7 +80,6 @@ pub proof fn inverse_keeps_inversions(entries: [Int]) {
   require is_arrangement(entries)
   claim inversions(inverse(entries)) == inversions(entries)
 
-  inverse_swaps(entries)
   have_same_inversions(entries, inverse(entries), entries.map(entry => entry - 1))
 }
 
@@ -95,8 +87,6 @@ spec fn descent_at(entries: [Int], i: Int) -> Int { inversion_at(entries, i - 1,
 
 proof fn descents_are_a_sum(entries: [Int]) {
   claim descents(entries) == range_list(1, entries.size).sum(i => descent_at(entries, i))
-
-  unfold descents(entries)
 }
 
 pub proof fn reversal_and_complement_keep_both(entries: [Int]) {
@@ -105,7 +95,6 @@ pub proof fn reversal_and_complement_keep_both(entries: [Int]) {
 
   have_same_inversions(entries, image, range_list(0, entries.size).reversed())
   descents_are_a_sum(entries)
-  descents_are_a_sum(image)
   if entries.size > 0 {
     sum_is_moved(
       range_list(1, entries.size).reversed(),

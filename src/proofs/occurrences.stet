@@ -12,24 +12,12 @@ proof fn leaves_room(host: [Int], pattern: [Int], positions: [Int], at: Int) {
 pub proof fn exhibit(host: [Int], pattern: [Int], positions: [Int]) {
   require is_occurrence(host, pattern, positions)
   claim has_pattern(host, pattern)
-
-  spec found = Sequence { items: positions }
-  prove is_occurrence(host, pattern, found.items)
-  unfold has_pattern(host, pattern)
-}
-
-pub proof fn has_itself(pattern: [Int]) {
-  claim has_pattern(pattern, pattern)
-
-  exhibit(pattern, pattern, range_list(0, pattern.size))
 }
 
 pub proof fn is_transitive(host: [Int], middle: [Int], pattern: [Int]) {
   require has_pattern(host, middle), has_pattern(middle, pattern)
   claim has_pattern(host, pattern)
 
-  unfold has_pattern(host, middle)
-  unfold has_pattern(middle, pattern)
   prove every outer: Sequence {
     every inner: Sequence {
       if is_occurrence(host, middle, outer.items) and is_occurrence(middle, pattern, inner.items) {

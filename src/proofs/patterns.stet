@@ -5,13 +5,8 @@ pub proof fn is_an_arrangement(pattern: Pattern) {
   claim pattern.size > 0 and is_arrangement(pattern)
 
   values = range_list(1, pattern.size + 1)
-  prove every j in 0..values.size {
-    every i in 0..j { values[i] != values[j] }
-  }
 
-  prove values.all_distinct(value => value)
   prove every value in 1..=pattern.size { pattern.has(value) }
-  prove every value in values { pattern.has(value) }
   pigeonhole(values, value => value, pattern)
 }
 

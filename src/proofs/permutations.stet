@@ -7,11 +7,6 @@ pub proof fn has_every_value(entries: [Int]) {
   pigeonhole_in_range(entries, entry => entry, 1, entries.size + 1)
 }
 
-pub proof fn grows_an_arrangement(entries: [Int], site: Int) {
-  require is_arrangement(entries), 0 <= site <= entries.size
-  claim is_arrangement(grown(entries, site))
-}
-
 pub proof fn has_a_parent(entries: [Int], site: Int) {
   require is_arrangement(entries), 0 <= site < entries.size, entries[site] == entries.size
   claim is_arrangement(entries.without(site)) and grown(entries.without(site), site) == entries
@@ -22,7 +17,6 @@ pub proof fn lists_only_arrangements(length: Int) {
   claim every entries in permutations(length) { is_arrangement(entries) and entries.size == length }
   decreases length
 
-  unfold permutations(length)
   if length > 0 {
     lists_only_arrangements(length - 1)
     children_are_arrangements(permutations(length - 1), length - 1)
@@ -39,9 +33,7 @@ proof fn children_are_arrangements(parents: [List<Int>], length: Int) {
 
   if parents.last() is some(last) {
     children_are_arrangements(parents[..parents.size - 1], length)
-    prove every site in 0..=length { is_arrangement(grown(last, site)) } by {
-      grows_an_arrangement(last, site)
-    }
+    prove every site in 0..=length { is_arrangement(grown(last, site)) }
   }
 }
 
@@ -49,13 +41,6 @@ proof fn has_one_parent(parent: [Int], site: Int, other: [Int]) {
   require is_arrangement(parent), is_arrangement(other), other.size == parent.size
   require 0 <= site <= parent.size
   claim children(other).count_of(grown(parent, site)) == Int(other == parent)
-
-  prove every at in 0..=other.size {
-    (grown(other, at) == grown(parent, site)) == (at == site and other == parent)
-  } by {
-    prove grown(other, at).without(at) == other
-    prove grown(parent, site).without(site) == parent
-  }
 
   count_only_at(children(other), grown(parent, site), site)
 }

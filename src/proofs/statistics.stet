@@ -6,42 +6,24 @@ proof fn descents_with_last(entries: [Int], last: Int) {
   claim descents(entries + [last])
     == descents(entries) + Int(entries.size > 0 and entries[entries.size - 1] > last)
 
-  longer = entries + [last]
   unfold descents(entries)
-  unfold descents(longer)
-  count_same(
-    range_list(1, entries.size),
-    i => entries[i - 1] > entries[i],
-    i => longer[i - 1] > longer[i],
-  )
 }
 
 proof fn inversions_with_last(entries: [Int], last: Int) {
   claim inversions(entries + [last]) == inversions(entries) + entries.count(entry => entry > last)
 
   longer = entries + [last]
-  unfold inversions(entries)
-  unfold inversions(longer)
-  prove every j in 0..entries.size {
-    longer[..j].count(earlier => earlier > longer[j])
-      == entries[..j].count(earlier => earlier > entries[j])
-  } by {
-    prove longer[..j] == entries[..j] and longer[j] == entries[j]
-  }
 
   sum_same(
     range_list(0, entries.size),
     j => entries[..j].count(earlier => earlier > entries[j]),
     j => longer[..j].count(earlier => earlier > longer[j]),
   )
-  prove longer[..entries.size] == entries
 }
 
 proof fn count_inserted(items: [Int], site: Int, item: Int, test: fn(Int) -> Bool) {
   require 0 <= site <= items.size
   claim inserted(items, site, item).count(test) == items.count(test) + Int(test(item))
-
-  unfold inserted(items, site, item)
 }
 
 // What inserting an entry that's greater than all the others does to each statistic.
@@ -55,15 +37,11 @@ pub proof fn after_inserting(entries: [Int], site: Int, largest: Int) {
 
   if site == entries.size {
     prove inserted(entries, site, largest) == entries + [largest]
-    descents_with_last(entries, largest)
     inversions_with_last(entries, largest)
-    count_range(entries, entry => entry > largest)
   } else {
     (start, last) = (entries[..entries.size - 1], entries[entries.size - 1])
     after_inserting(start, site, largest)
     longer = inserted(start, site, largest)
-    prove entries == start + [last]
-    prove inserted(entries, site, largest) == longer + [last]
     descents_with_last(start, last)
     descents_with_last(longer, last)
     inversions_with_last(start, last)

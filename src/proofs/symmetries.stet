@@ -4,16 +4,11 @@ proof fn keeps_pattern(symmetry: Symmetry, host: [Int], pattern: [Int]) {
   require is_arrangement(host), is_arrangement(pattern)
   claim has_pattern(symmetry.image(host), symmetry.image(pattern)) == has_pattern(host, pattern)
 
-  unfold symmetry.image(host)
-  unfold symmetry.image(pattern)
   images.keep_patterns(host, pattern)
   images.inverse_undoes_itself(host)
-  images.inverse_undoes_itself(pattern)
   first_host = if symmetry.inverts { inverse(host) } else { host }
   first_pattern = if symmetry.inverts { inverse(pattern) } else { pattern }
   images.keep_patterns(first_host, first_pattern)
-  images.reversal_undoes_itself(first_host)
-  images.reversal_undoes_itself(first_pattern)
   images.keep_patterns(first_host.reversed(), first_pattern.reversed())
 }
 
@@ -39,7 +34,6 @@ proof fn carries_by_bases(
 
   claim symmetry.carries(from, to)
 
-  unfold symmetry.carries(from, to)
   prove every host: Sequence {
     if is_arrangement(host.items) {
       avoids(host.items, from.patterns) == avoids(symmetry.image(host.items), to.patterns)
@@ -52,9 +46,6 @@ proof fn carries_by_bases(
       patterns.is_an_arrangement(pattern)
       keeps_pattern(symmetry, host.items, pattern)
     }
-
-    prove avoids(image.items, those) == avoids(host.items, these)
-    prove avoids(image.items, those) == avoids(image.items, to.patterns)
   }
 }
 
@@ -65,7 +56,6 @@ proof fn keeps_statistics(symmetry: Symmetry, entries: [Int]) {
   claim permutations.inversions(image) == permutations.inversions(entries)
   claim symmetry.inverts or permutations.descents(image) == permutations.descents(entries)
 
-  unfold symmetry.image(entries)
   images.inverse_keeps_inversions(entries)
   images.reversal_and_complement_keep_both(entries)
   images.reversal_and_complement_keep_both(inverse(entries))
@@ -77,7 +67,6 @@ proof fn what_is_preserved(symmetry: Symmetry, by: Refinement) {
     symmetry.preserves(by)
   }
 
-  unfold symmetry.preserves(by)
   if is_balanced {
     prove every host: Sequence {
       if is_arrangement(host.items) {
@@ -104,10 +93,8 @@ proof fn can_be_undone(symmetry: Symmetry, entries: [Int]) {
   spec image = symmetry.image(entries)
   claim is_arrangement(image) and image.size == entries.size and symmetry.undo(image) == entries
 
-  unfold symmetry.image(entries)
   images.inverse_undoes_itself(entries)
   first = if symmetry.inverts { inverse(entries) } else { entries }
-  images.reversal_undoes_itself(first)
   images.complement_undoes_itself(if symmetry.reverses { first.reversed() } else { first })
 }
 
@@ -119,23 +106,14 @@ proof fn reorders_permutations(symmetry: Symmetry, length: Int) {
   spec moved = all.map(each => symmetry.image(each))
   claim sums.are_distinct(moved) and sums.are_among(moved, all)
 
-  permutations.lists_only_arrangements(length)
   prove every each in all { all.count_of(each) <= 1 } by {
     permutations.lists_each_once(length, each)
   }
 
-  sums.counted_once_are_distinct(all)
   prove every i in 0..all.size {
     symmetry.undo(moved[i]) == all[i] and all.count_of(moved[i]) == 1
   } by {
     can_be_undone(symmetry, all[i])
-    permutations.lists_each_once(length, moved[i])
-  }
-
-  prove every image in moved {
-    any other in all { identical(other, image) }
-  } by {
-    count_of_identical(all, image)
   }
 }
 
@@ -147,8 +125,6 @@ proof fn count_is_a_sum(set: PatternSet, place: Place) {
   require place.length >= 0
   claim true_count(set.patterns, place)
     == permutations(place.length).sum(each => weight(each, set, place))
-
-  unfold true_count(set.patterns, place)
 }
 
 proof fn keeps_count(symmetry: Symmetry, from: PatternSet, to: PatternSet, place: Place) {
@@ -160,28 +136,19 @@ proof fn keeps_count(symmetry: Symmetry, from: PatternSet, to: PatternSet, place
   permutations.lists_only_arrangements(place.length)
   prove every each in all {
     weight(each, from, place) == weight(symmetry.image(each), to, place)
-  } by {
-    unfold symmetry.carries(from, to)
-    unfold symmetry.preserves(place.by)
-    host = Sequence { items: each }
-    prove avoids(host.items, from.patterns) == avoids(symmetry.image(host.items), to.patterns)
-    prove belongs(symmetry.image(host.items), place.by, place.cell)
-      == belongs(host.items, place.by, place.cell)
   }
 
+  // Counting over the images is counting over the same permutations.
   moved = all.map(each => symmetry.image(each))
-  prove all.sum(each => weight(each, from, place)) == moved.sum(each => weight(each, to, place))
   reorders_permutations(symmetry, place.length)
   sums.reorder(moved, all, each => weight(each, to, place))
   count_is_a_sum(from, place)
-  count_is_a_sum(to, place)
 }
 
 proof fn is_a_proof(symmetry: Symmetry, from: PatternSet, to: PatternSet, by: Refinement) {
   require symmetry.carries(from, to), symmetry.preserves(by)
   claim symmetry.proves(from, to, by)
 
-  unfold symmetry.proves(from, to, by)
   prove every place: Place {
     if place.by == by {
       true_count(from.patterns, place) == true_count(to.patterns, place)
