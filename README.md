@@ -44,17 +44,26 @@ The exit code is 1 if a claim or a comparison fails, 3 if none fails but some va
 
 ## What's proved, and what's tested
 
-Proved, for every input:
-- The search for a pattern in a permutation finds one exactly when there is one.
+Proved, for every set of patterns and every length:
+- Each count in a table is the number of permutations of that length that avoid every pattern, and have that cell's descents or inversions. None is missed or counted twice.
 - Every refined table adds up exactly to its plain count.
-- When two sets are said to agree through a length, their tables were computed that far and match in every cell. In `group`, a set that a symmetry ties to another shares that one's table, and no two groups match.
-- Agreement at every length is reported only with a symmetry that passed two checks: that it turns one set into the other, and that it keeps the statistic. The two checks themselves are only tested.
-- A failed equality or value does differ from the computed table, and nothing claimed for a smaller length does.
-- Claimed values are called right only if all of them are in the computed table and match it.
+- When two sets are said to agree through a length, that's the length that was asked for, and their true counts match in every cell up to it.
+- When a symmetry is given as a proof, it carries one set's avoiders exactly to the other's, it keeps the statistic of every permutation, and the two tables are equal at every length.
+- A failed equality or value is set against the true count, and all that's claimed for a smaller length is true.
+- An equality passes exactly when it's true through `-n`. Claimed values pass exactly when they're all true and within `-n`, and fail exactly when one within `-n` is false. Otherwise they're unchecked.
+- `group` lists each set as often as it was given. A group's table is the true one of each of its sets, no two groups match, and where two are said to first differ, they do.
+
+Where the proofs stop:
+- They start from the sets and rows that were read, and end at the tables and verdicts, before those are put into words.
+- They're about runs that finish, and say nothing of time or memory.
+- They're stated in these definitions, which are worth reading: `true_count` in src/counts.stet, `has_pattern` in src/occurrences.stet, `descents` and `inversions` in src/permutations.stet, and `Symmetry.image` in src/symmetries.stet. The list of a length's permutations is proved to have each just once.
 
 Only tested:
-- That the growth reaches each avoider once, with the right descents and inversions, and that these choose the right cell. It's compared with a brute-force model through length 7 or 8, and with published counts beyond that.
-- That the symmetries map avoiders to avoiders, that dropping redundant patterns changes nothing, and that `group` lists each set once.
-- Reading sets and drafts, choosing how far to count for claimed values, the printed text and the exit codes.
+- Reading sets, drafts and options, and passing them to the proved functions.
+- The printed text, including the words for each symmetry, and the exit codes. Each command's output is compared with a brute-force model on short permutations.
+- That a symmetry is found whenever one applies. If one were missed, an equality would only be reported through the computed length.
+- The order of the groups, and which earlier group each is compared with.
 
-Counts are 64-bit, and overflow is checked at run time.
+As a check on the definitions, the counts are also compared with that model through length 7 or 8, along single branches to length 12, and with published counts.
+
+Checked at run time: counts are 64-bit, and an overflow stops the program.
