@@ -160,6 +160,18 @@ test "check names both statistics of a wrong cell in a joint table" with scenari
   expect_run("check -", CommandResult { exit_code: 1, stdout }, "Av(123) by both:\n3, 1: 0 2 3")
 }
 
+test "a comment doesn't hide the false claim on the next line" with scenarios {
+  stdout = """
+    line 1: Av(132): the claimed values are right, the last at length 3
+    line 2: Av(123) = Av(12): FAILS at length 2: 2 against 1
+    2 claims: 1 failed, 0 with unchecked values
+
+    """
+
+  claims = "Av(132) = 1, 2, 5  # Catalan{each("\r", "\u{2028}")}Av(123) = Av(12)"
+  expect_run("check -", CommandResult { exit_code: 1, stdout }, claims)
+}
+
 test "a draft that can't be read is refused before any claim is checked" with scenarios {
   expect_refusal("check -", `line 2: "x" isn't a count`, "Av(12) = 1\nAv(21) = x")
 }
