@@ -34,6 +34,44 @@ test "each form of claim is read, also from a file that was saved on Windows" {
   ]
 }
 
+table Ending          | chars: Str {
+  lf                  | "\n"
+  cr_lf               | "\r\n"
+  cr                  | "\r"
+  next_line           | "\u{85}"
+  line_separator      | "\u{2028}"
+  paragraph_separator | "\u{2029}"
+}
+
+data WrittenLine { has_claim: Bool, comment: Text?, ending: Ending }
+
+fn on_one_line(text: Str) -> Text {
+  var line: Text = text
+  for ending in Ending.all { line = line.replace(ending.chars, " ") }
+  line
+}
+
+test "every claim is read, under its own line's number, whatever the comments and line endings" (
+  lines: List<WrittenLine>,
+) {
+  var text = "", expected = List<Claim>()
+  for index, line in lines {
+    text += if line.has_claim { "Av(132) = {index}" } else { " " }
+    if line.comment is some(comment) { text += "#{on_one_line(comment)}" }
+    text += line.ending.chars
+    if line.has_claim {
+      row = ClaimedRow { length: 1, values: [Numeral("{index}")] }
+      expected.push(about_132(index + 1, :length, :rows([row])))
+    }
+  }
+
+  if expected.is_empty() {
+    expect refusal(text) == "the draft has no claims"
+  } else {
+    expect parse(text) == expected
+  }
+}
+
 fn refusal(text: Str) -> Text? {
   _ = parse(text) catch e { return e.reason }
   none
