@@ -16,6 +16,7 @@
 ## Other rules that a user would notice
 - Only classical patterns are read. One with dashes, such as 1-32, is refused, since it would mean a vincular pattern.
 - Tables are printed from length 1, without the zeros at the end of a row, or a joint table's rows that are all zero. A draft may still have a row for length 0, where the empty permutation is counted.
+- A draft's line, and so a comment, ends at LF, CR LF, a bare CR, or Unicode's next line, line separator or paragraph separator.
 - A mistake anywhere in a draft, or a draft with no claims, is refused before anything is counted.
 - An equality that a symmetry proves isn't counted at all.
 - Two sets whose avoiders both run out are still said to agree only through the computed length.

@@ -13,7 +13,8 @@ data BadLine { reason: Text }
 data Line { number: Int, text: Str }
 
 pub fn parse(text: Str) -> List<Claim> {
-  lines = significant_lines(text)
+  plain = with_plain_line_endings(text)
+  lines = significant_lines(plain)
   if lines.is_empty() { fail BadDraft { reason: "the draft has no claims" } }
 
   var claims = List<Claim>(), start = 0
@@ -28,6 +29,13 @@ pub fn parse(text: Str) -> List<Claim> {
   }
 
   claims
+}
+
+// A comment runs to the end of its line, so an ending that wasn't known would hide later claims.
+fn with_plain_line_endings(text: Str) -> Text {
+  var plain = text.replace("\r\n", "\n")
+  for ending in ["\r", "\u{85}", "\u{2028}", "\u{2029}"] { plain = plain.replace(ending, "\n") }
+  plain
 }
 
 fn significant_lines(text: Str) -> List<Line> {
