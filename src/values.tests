@@ -44,3 +44,8 @@ test "a row beyond the computed length is unchecked, even if it's right" {
 test "a value that's too large for an Int doesn't wrap around to the right one" {
   expect verdict([whole(1, "18446744073709551617")]) == wrong(1, 0, "18446744073709551617", 1)
 }
+
+test "an early slip is found without counting as far as the last row" {
+  rows = [whole(30, "3814986502092304"), whole(4, "15")]
+  expect check(patterns.parse_set("132"), :length, rows, 30) == wrong(4, 0, "15", 14)
+}
