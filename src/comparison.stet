@@ -55,6 +55,13 @@ pub fn compare(left: PatternSet, right: PatternSet, by: Refinement, through: Siz
     found.length <= through and first_differ(left, right, by, found)
   }
 
+  // She never waits for a count that goes more than a sixteenth past a difference.
+  claim before tabulate(_, _, counted) {
+    every n in 0..counted {
+      counted <= n + n / 16 or agree_at(left.patterns, right.patterns, by, n)
+    }
+  }
+
   if symmetries.find_proof(left, right, by) is some(symmetry) { return :proved(symmetry) }
 
   var length: Size = 0

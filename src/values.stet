@@ -91,6 +91,13 @@ pub fn check(set: PatternSet, by: Refinement, rows: [ClaimedRow], through: Size)
       }
   }
 
+  // She never waits for a count that goes more than a sixteenth past a false row.
+  claim before tables.tabulate(_, _, counted) {
+    every claimed in rows {
+      counted <= claimed.length + claimed.length / 16 or is_true_of(claimed, set, by)
+    }
+  }
+
   needed = rows.map(claimed => claimed.length).filter(length => length <= through).max() else 0
   judge(rows, tables.tabulate(set, by, needed))
 }
