@@ -12,7 +12,7 @@ Build it with `stet release -o out/avoid`.
 
 A set is written `132,4321` or `"Av(132, 4321)"`, and `"Av()"` forbids nothing. A pattern of ten or more entries has dots between them, as in `10.1.2.3.4.5.6.7.8.9`. `group` and `compare` take `--by` too.
 
-`-n` is the greatest length to compute, and is 10 by default. Every avoider is counted one by one, so the time grows with the counts: the 1.2 billion of Av(1324) at length 14 take about 10 seconds on four cores.
+`-n` is the greatest length to compute, and is 10 by default. Every avoider is counted one by one, so the time grows with the counts: the 1.2 billion of Av(1324) at length 14 take about 10 seconds on four cores. `compare` and `check` stop counting soon after a failure, however large `-n` is.
 
 An equality gets one of three answers:
 
@@ -51,11 +51,12 @@ Proved, for every set of patterns and every length:
 - When a symmetry is given as a proof, it carries one set's avoiders exactly to the other's, it keeps the statistic of every permutation, and the two tables are equal at every length.
 - A failed equality or value is set against the true count, and all that's claimed for a smaller length is true.
 - An equality passes exactly when it's true through `-n`. Claimed values pass exactly when they're all true and within `-n`, and fail exactly when one within `-n` is false. Otherwise they're unchecked.
+- Counting never goes more than a sixteenth past the length at which an equality or a value fails.
 - `group` lists each set as often as it was given. A group's table is the true one of each of its sets, no two groups match, and where two are said to first differ, they do.
 
 Where the proofs stop:
 - They start from the sets and rows that were read, and end at the tables and verdicts, before those are put into words.
-- They're about runs that finish, and say nothing of time or memory.
+- They're about runs that finish, and put no limit on time or memory.
 - They're stated in these definitions, which are worth reading: `true_count` in src/counts.stet, `has_pattern` in src/occurrences.stet, `descents` and `inversions` in src/permutations.stet, and `Symmetry.image` in src/symmetries.stet. The list of a length's permutations is proved to have each just once.
 
 Only tested:

@@ -69,9 +69,7 @@ pub fn compare(left: PatternSet, right: PatternSet, by: Refinement, through: Siz
     difference = first_difference(tabulate(left, by, length), tabulate(right, by, length))
     if difference is some(found) { return :differs(found) }
     if length == through { return :agrees_through(length) }
-
-    // Only slowly growing classes get far, and steps of 1 would recount those too often.
-    length = min(length + 1 + length / 16, through)
+    length = tables.step_toward(length, through)
   }
 }
 

@@ -87,3 +87,7 @@ pub fn tabulate(set: PatternSet, refinement: Refinement, through: Size) -> Table
 
   refine(census.count(set, through), refinement)
 }
+
+// The next length to count to, in a search for the first failure. Only slowly growing classes get
+// far, and steps of 1 would recount those too often.
+pub fn step_toward(length: Size, last: Size) -> Size { min(length + 1 + length / 16, last) }

@@ -62,7 +62,8 @@ pub spec fn is_true_of(claimed: ClaimedRow, set: PatternSet, by: Refinement) -> 
   }
 }
 
-// Counts only as far as the rows need, and never past `through`.
+// Counts to greater and greater lengths, so that an early slip is found quickly. It stops at the
+// last row that's within `through`.
 pub fn check(set: PatternSet, by: Refinement, rows: [ClaimedRow], through: Size) -> Verdict {
   // Values are called right only if they're all within the limit, and true.
   claim if result is :all_right {
@@ -99,7 +100,15 @@ pub fn check(set: PatternSet, by: Refinement, rows: [ClaimedRow], through: Size)
   }
 
   needed = rows.map(claimed => claimed.length).filter(length => length <= through).max() else 0
-  judge(rows, tables.tabulate(set, by, needed))
+  var length: Size = 0
+  loop {
+    invariant length <= through
+
+    verdict = judge(rows, tables.tabulate(set, by, length))
+    :unchecked_from(next) = verdict else return verdict
+    if next > through { return verdict }
+    length = max(next, tables.step_toward(length, needed))
+  }
 }
 
 // The rows may be in any order, and may skip or repeat lengths.

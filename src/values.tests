@@ -49,3 +49,11 @@ test "an early slip is found without counting as far as the last row" {
   rows = [whole(30, "3814986502092304"), whole(4, "15")]
   expect check(patterns.parse_set("132"), :length, rows, 30) == wrong(4, 0, "15", 14)
 }
+
+test "longer steps neither skip a slip nor pass the last length" {
+  (falling, slip) = (patterns.parse_set("12"), each(15..=40))
+  rows = List.filled_by(50, length => whole(length, if length == slip { "2" } else { "1" }))
+  expect check(falling, :length, rows, 100) == wrong(slip, 0, "2", 1)
+  expect check(falling, :length, rows, slip - 1) == :unchecked_from(slip)
+  expect check(falling, :length, rows[..slip], 100) == :all_right
+}
