@@ -18,6 +18,7 @@
 - Tables are printed from length 1, without the zeros at the end of a row, or a joint table's rows that are all zero. A draft may still have a row for length 0, where the empty permutation is counted.
 - A draft's line, and so a comment, ends at LF, CR LF, a bare CR, or Unicode's next line, line separator or paragraph separator.
 - A mistake anywhere in a draft, or a draft with no claims, is refused before anything is counted.
+- Each finding or table is written as soon as it's ready, even to a file or a pipe, so stopping a long run loses none of the earlier ones.
 - An equality that a symmetry proves isn't counted at all.
 - Two sets whose avoiders both run out are still said to agree only through the computed length.
 - Groups are in the order of their first sets. Each later group says where it first differs from the earlier one that it matches longest.

@@ -46,18 +46,24 @@ table Outcome | exit_code: u8 {
 
 fn parse_sets(texts: [Text]) -> List<PatternSet> { texts.map(text => patterns.parse_set(text)) }
 
+// The next count may take hours, and she may stop it, so nothing is left in the buffer.
+fn print_now(text: Str) {
+  Console.print(text)
+  _ = Stdout.flush()  // If output was lost, the runtime turns an exit code of 0 into 101.
+}
+
 fn print_tables(sets: [PatternSet], options: Options) -> Outcome {
   for index, set in sets {
-    if index > 0 { Console.print("") }
+    if index > 0 { print_now("") }
     table = tables.tabulate(set, options.by, options.through)
-    Console.print(report.table_text(set, options.by, table))
+    print_now(report.table_text(set, options.by, table))
   }
 
   :passed
 }
 
 fn print_groups(sets: [PatternSet], options: Options) -> Outcome {
-  Console.print(report.groups_text(groups.group(sets, options.by, options.through), options.by))
+  print_now(report.groups_text(groups.group(sets, options.by, options.through), options.by))
   :passed
 }
 
@@ -105,7 +111,7 @@ fn judge_values(set: PatternSet, rows: [values.ClaimedRow], options: Options) ->
 
 fn print_comparison(left: PatternSet, right: PatternSet, options: Options) -> Outcome {
   (outcome, finding) = judge_equality(left, right, options)
-  Console.print(finding)
+  print_now(finding)
   outcome
 }
 
@@ -118,13 +124,13 @@ fn print_checks(claims: [Claim], through: Length) -> Outcome {
       :rows(rows) => judge_values(claimed.set, rows, options)
     }
 
-    Console.print("line {claimed.line_number}: {finding}")
+    print_now("line {claimed.line_number}: {finding}")
     outcomes.push(outcome)
   }
 
   failed = outcomes.count(outcome => outcome is :failed)
   unchecked = outcomes.count(outcome => outcome is :unchecked)
-  Console.print(report.summary_text(claims.size, failed, unchecked))
+  print_now(report.summary_text(claims.size, failed, unchecked))
   if failed > 0 { :failed } else if unchecked > 0 { :unchecked } else { :passed }
 }
 
