@@ -1,7 +1,7 @@
 // Sorts sets into groups whose tables match.
 import ./comparison { Difference, agree_below, first_difference, is_first_difference }
 import ./counts { Refinement }
-import ./patterns { PatternSet }
+import ./patterns { Pattern, PatternSet }
 import ./symmetries { Symmetry }
 import ./tables { Table, is_true_table, tabulate }
 
@@ -70,25 +70,19 @@ fn families_of(sets: [PatternSet], by: Refinement) -> List<Family> {
     times_listed(result, set) == sets.count(given => given == set)
   }
 
-  var families = List<Family>()
-  for set in sets { join_family(edit families, set, by) }
+  var families = List<Family>(), positions = Map<List<Pattern>, Int>()
+  for set in sets {
+    at = positions.get_or_insert(symmetries.least_image(set, by), families.size)
+    if at == families.size {
+      families.push(Family { leader: set })
+    } else {
+      symmetry = symmetries.find_proof(families[at].leader, set, by)
+        else panic("a symmetry ties sets that have the same least image")
+      families[at].images.push(Image { set, symmetry })
+    }
+  }
+
   families
-}
-
-fn join_family(edit families: List<Family>, set: PatternSet, by: Refinement) {
-  proved require every family in families { is_proved(family, by) }
-  claim every family in families { is_proved(family, by) }
-  claim every other: PatternSet {
-    times_listed(families, other) == times_listed(old families, other) + Int(set == other)
-  }
-
-  for at in 0..families.size {
-    symmetry = symmetries.find_proof(families[at].leader, set, by) else continue
-    families[at].images.push(Image { set, symmetry })
-    return
-  }
-
-  families.push(Family { leader: set })
 }
 
 pub fn Group.first_set(self) -> PatternSet { @families[0].leader }

@@ -1,5 +1,4 @@
 import ./model
-import ./patterns { Pattern }
 
 fn members(found: Group) -> List<PatternSet> {
   found.families.flat_map(family => [family.leader] + family.images.map(image => image.set))

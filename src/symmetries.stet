@@ -122,3 +122,12 @@ pub fn find_proof(from: PatternSet, to: PatternSet, refinement: Refinement) -> S
 
   none
 }
+
+// A key that two sets share exactly when `find_proof` ties them. That's so because the symmetries
+// which keep a statistic include each other's inverses and combinations.
+pub fn least_image(set: PatternSet, refinement: Refinement) -> List<Pattern> {
+  basis = set.basis()
+  keeping = Symmetry.all.filter(symmetry => symmetry.keeps(refinement))
+  keeping.map(symmetry => basis.map(pattern => symmetry.apply(pattern)).sorted()).min()
+    else panic("the identity keeps every statistic")
+}

@@ -36,6 +36,23 @@ test "a symmetry maps a set's avoiders onto its image's" (seed: u64, symmetry: S
   }
 }
 
+test "two sets have the same least image exactly when a symmetry ties them" (a: u64, b: u64) {
+  (set, stranger) = (model.random_set(a), model.random_set(b))
+  var others: List<PatternSet> = [stranger]
+  for symmetry in Symmetry.all {
+    // The stranger's patterns are sometimes redundant here, and sometimes make another set.
+    mapped = set.patterns.reversed().map(pattern => symmetry.apply(pattern))
+    others += [PatternSet { patterns: mapped }, PatternSet { patterns: mapped + stranger.patterns }]
+  }
+
+  for by in Refinement.all {
+    for other in others {
+      expect (least_image(set, by) == least_image(other, by))
+        == (find_proof(set, other, by) is not none)
+    }
+  }
+}
+
 fn proof_between(from: Str, to: Str, refinement: Refinement) -> Symmetry? {
   find_proof(patterns.parse_set(from), patterns.parse_set(to), refinement)
 }
