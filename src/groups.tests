@@ -11,21 +11,8 @@ test "the patterns of length 4 have 7 symmetry classes, and 3 Wilf classes that 
   expect group(sets, :length, 7).map(found => members(found).size) == [12, 2, 10]
 }
 
-fn subsets(patterns: [List<Int>], size: Int) -> List<List<List<Int>>> {
-  if size == 0 { return [[]] }
-  var all = List<List<List<Int>>>()
-  for at, pattern in patterns {
-    for rest in subsets(patterns[at + 1..], size - 1) { all.push([pattern] + rest) }
-  }
-
-  all
-}
-
 test "the 10,626 sets of four patterns of length 4 are sorted into their 1,524 symmetry classes" {
-  sets = subsets(model.permutations(4), 4).map(chosen => {
-    PatternSet { patterns: chosen.map(pattern => Pattern(copy pattern)) }
-  })
-
+  sets = model.sets_of(4, model.permutations(4))
   expect sets.size == 10_626
   expect group(sets, :length, 4).map(found => found.families.size) == [1524]
 }

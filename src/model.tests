@@ -75,6 +75,19 @@ pub fn random_set(seed: u64) -> PatternSet {
   PatternSet { patterns }
 }
 
+// Every set of this many of the patterns.
+pub fn sets_of(size: Int, patterns: [List<Int>]) -> List<PatternSet> {
+  if size == 0 { return [PatternSet { patterns: [] }] }
+  var all = List<PatternSet>()
+  for at, pattern in patterns {
+    for rest in sets_of(size - 1, patterns[at + 1..]) {
+      all.push(PatternSet { patterns: [Pattern(copy pattern)] + rest.patterns })
+    }
+  }
+
+  all
+}
+
 // The statistics of a permutation that a refinement asks about.
 pub fn statistics(permutation: [Int], refinement: Refinement) -> List<Int> {
   match refinement {

@@ -1,3 +1,4 @@
+import ./groups
 import ./model
 
 // Does to a permutation what a printed proof says, a word at a time, as a reader would.
@@ -20,4 +21,10 @@ test "the words of a proof describe the symmetry that was found" {
   for pattern in model.permutations(4) {
     expect follow(proof_text(symmetry), pattern) == symmetry.apply(pattern)
   }
+}
+
+test "thousands of groups are told apart, and each later one says where it parts" {
+  found = groups.group(model.sets_of(5, model.permutations(4)), :both, 5)
+  expect found.size == 19_778
+  expect groups_text(found, :both).count("first differs from") == 19_777
 }
