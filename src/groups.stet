@@ -43,8 +43,9 @@ pub fn group(sets: [PatternSet], by: Refinement, through: Size) -> List<Group> {
     }
   }
 
-  // The search for symmetries grows with the number of sets, and not with the number of pairs.
+  // The comparing grows with the number of sets, and not with the number of pairs.
   claim symmetries.find_proof.calls.size <= sets.size
+  claim first_difference.calls.size <= sets.size
 
   var groups = List<Group>()
   families = families_of(sets, by)

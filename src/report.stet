@@ -109,6 +109,9 @@ pub fn summary_text(claims: Int, failed: Int, unchecked: Int) -> Text {
 }
 
 pub fn groups_text(all: [Group], refinement: Refinement) -> Text {
+  // Each group is compared with one other, however many there are.
+  claim comparison.first_difference.calls.size <= all.size
+
   List.filled_by(all.size, index => group_text(all[index], all[..index], refinement)).join("\n\n")
 }
 
