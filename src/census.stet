@@ -16,6 +16,7 @@ const parallel_parts = 128
 pub type Tally { pub readonly total: Int = 0, pub readonly counts: Map<Statistics, Int> = Map() }
   // Each permutation in the plain count is under exactly one pair of statistics.
   claim @total == @counts.values().sum()
+  claim every _, count in @counts { count > 0 }
 
 // How many of the tallied permutations have statistics that belong in a cell.
 pub spec fn belonging(entries: [MapEntry<Statistics, Int>], by: Refinement, cell: Cell) -> Int {
@@ -30,6 +31,7 @@ pub spec fn tallied(tallies: [Tally], place: Place) -> Int {
 }
 
 fn Tally.add(edit self, statistics: Statistics, count: Int) {
+  proved require count > 0
   claim every place: Place {
     belonging(@counts.entry_list(), place.by, place.cell)
       == belonging((old @counts).entry_list(), place.by, place.cell)
@@ -97,6 +99,7 @@ fn no_tallies(through: Size) -> List<Tally> {
 }
 
 inline fn record(edit tallies: [Tally], length: Size, statistics: Statistics, amount: Int) {
+  proved require amount > 0
   claim every place: Place {
     tallied(tallies, place)
       == tallied(old tallies, place)

@@ -17,6 +17,17 @@ pub spec fn agree_below(left: Table, right: Table, length: Int) -> Bool {
   length <= min(left.size, right.size) and every n in 0..length { are_alike(left[n], right[n]) }
 }
 
+pub proof fn match_only_if_equal(left: Table, right: Table) {
+  require left.size == right.size
+  claim if agree_below(left, right, left.size) { left == right }
+
+  if agree_below(left, right, left.size) {
+    prove every n in 0..left.size { left[n] == right[n] } by {
+      tables.is_stored_one_way(left[n], right[n])
+    }
+  }
+}
+
 pub spec fn is_first_difference(left: Table, right: Table, found: Difference) -> Bool {
   found.length < min(left.size, right.size)
     and found.left == left[found.length].count(found.cell)

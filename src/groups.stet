@@ -3,7 +3,7 @@ import ./comparison { Difference, agree_below, first_difference, is_first_differ
 import ./counts { Refinement }
 import ./patterns { Pattern, PatternSet }
 import ./symmetries { Symmetry }
-import ./tables { Table, is_true_table, tabulate }
+import ./tables { Breakdown, Table, is_true_table, tabulate }
 
 // Sets that are proved to match at every length, so that only the leader has to be counted.
 pub data Family { leader: PatternSet, images: List<Image> = [] }
@@ -47,19 +47,29 @@ pub fn group(sets: [PatternSet], by: Refinement, through: Size) -> List<Group> {
   claim symmetries.find_proof.calls.size <= sets.size
   claim first_difference.calls.size <= sets.size
 
-  var groups = List<Group>()
-  families = families_of(sets, by)
-  for done, family in families {
+  var by_table = Map<Table, List<Family>>()
+  all = families_of(sets, by)
+  for done, family in all {
     invariant every set: PatternSet {
-      groups.sum(found => times_listed(found.families, set)) == times_listed(families[..done], set)
+      by_table.values().sum(alike => times_listed(alike, set)) == times_listed(all[..done], set)
     }
 
-    table = tabulate(family.leader, by, through)
-    if groups.find_where(other => first_difference(other.table, table) is none) is some(at) {
-      groups[at].families.push(family)
-    } else {
-      groups.push(Group { table, families: [family] })
+    invariant every table, alike in by_table {
+      alike.size > 0 and table.size == through + 1 and every member in alike {
+        is_proved(member, by) and is_true_table(table, member.leader, by)
+      }
     }
+
+    by_table.get_or_insert(tabulate(family.leader, by, through), []).push(family)
+  }
+
+  groups = by_table.map((table, families) => Group { table, families })
+  prove every j in 0..groups.size {
+    every i in 0..j {
+      not agree_below(groups[i].table, groups[j].table, through + 1)
+    }
+  } by {
+    comparison.match_only_if_equal(groups[i].table, groups[j].table)
   }
 
   groups
@@ -88,15 +98,41 @@ fn families_of(sets: [PatternSet], by: Refinement) -> List<Family> {
 
 pub fn Group.first_set(self) -> PatternSet { @families[0].leader }
 
-// Of the other groups, the one that matches this one for longest, and where the two part.
-pub fn Group.closest(self, others: [Group]) -> (PatternSet, Difference)? {
-  claim if result is some((set, found)) {
-    any other in others {
-      set == other.first_set() and is_first_difference(@table, other.table, found)
+// For each group but the first: the earlier one that matches it for longest, and where they part.
+pub fn partings(groups: [Group]) -> List<(PatternSet, Difference)?> {
+  claim result.size == groups.size
+  claim every i in 0..groups.size {
+    if result[i] is some((set, found)) {
+      any other in groups {
+        set == other.first_set() and is_first_difference(groups[i].table, other.table, found)
+      }
     }
   }
 
-  partings =
-    others.filter_map(other => some((other.first_set(), try first_difference(@table, other.table))))
-  partings.min_by(((_, difference)) => -difference.length)
+  closest = closest_earlier(groups)
+  List.filled_by(groups.size, i => {
+    other = groups[closest[i]]
+    some((other.first_set(), try first_difference(groups[i].table, other.table)))
+  })
+}
+
+// A table's breakdown at one length, and the first group that matches it at all smaller lengths.
+data Branch { length: Int, first_so_far: Int, breakdown: Breakdown }
+
+// The position of the first of the earlier groups that match each one for longest. The first group
+// gets its own.
+fn closest_earlier(groups: [Group]) -> List<Int> {
+  var first_to_take = Map<Branch, Int>(), all = List<Int>()
+  for position, group in groups {
+    var first_so_far = 0, closest = 0
+    for length, breakdown in group.table {
+      first_so_far =
+        first_to_take.get_or_insert(Branch { length, first_so_far, breakdown }, position)
+      if first_so_far < position { closest = first_so_far }
+    }
+
+    all.push(closest)
+  }
+
+  all
 }

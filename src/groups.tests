@@ -40,3 +40,19 @@ test "each set is listed once, with those that the model matches" (seed: u32, by
     }
   }
 }
+
+test "each later group is set against the first of those that the model matches longest" (
+  seed: u32,
+  by: Refinement,
+) {
+  found = group(List.filled_by(8, i => model.random_set(u64(Int(seed) + i))), by, 5)
+  sets = found.map(each => each.first_set())
+  for i, parting in partings(found) {
+    lengths = sets[..i].map(earlier => {
+      model.first_differing_length(sets[i], earlier, by, 5) else panic("two groups match")
+    })
+
+    expected = lengths.find_min_by(length => -length).map(at => (sets[at], lengths[at]))
+    expect parting.map(((set, difference)) => (set, Int(difference.length))) == expected
+  }
+}

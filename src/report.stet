@@ -112,17 +112,23 @@ pub fn groups_text(all: [Group], refinement: Refinement) -> Text {
   // Each group is compared with one other, however many there are.
   claim comparison.first_difference.calls.size <= all.size
 
-  List.filled_by(all.size, index => group_text(all[index], all[..index], refinement)).join("\n\n")
+  partings = groups.partings(all)
+  List.filled_by(all.size, i => group_text(all[i], i + 1, partings[i], refinement)).join("\n\n")
 }
 
-fn group_text(group: Group, earlier: [Group], refinement: Refinement) -> Text {
+fn group_text(
+  group: Group,
+  number: Int,
+  parting: (PatternSet, Difference)?,
+  refinement: Refinement,
+) -> Text {
   totals = group.table[1..].map(breakdown => "{breakdown.total}").join(", ")
-  var text = "Group {earlier.size + 1}{qualifier(refinement)}, with totals {totals}"
+  var text = "Group {number}{qualifier(refinement)}, with totals {totals}"
   for index, family in group.families {
     text += "\n  {family.leader}"
     if index > 0 {
       text += " agrees with {group.first_set()} through length {group.table.size - 1}"
-    } else if group.closest(earlier) is some((other, difference)) {
+    } else if parting is some((other, difference)) {
       text += " first differs from {other} at {difference_text(difference, refinement)}"
     }
 

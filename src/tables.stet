@@ -3,10 +3,39 @@ import ./census { Tally, belonging, tallied }
 import ./counts { Cell, Place, Refinement, true_count }
 import ./patterns { PatternSet }
 
-// One length's part of a table. Zeros at the end of a row aren't stored.
+// One length's part of a table.
 pub type Breakdown { pub readonly total: Int, pub readonly rows: List<List<Int>> }
   // Every refined table adds up exactly to its plain count.
   claim @rows.sum(row => row.sum()) == @total
+  claim is_trimmed(@rows)
+
+// Zeros at the end of a row aren't stored, and nor are empty rows at the end.
+spec fn is_trimmed(rows: [List<Int>]) -> Bool {
+  (rows.size == 0 or rows[rows.size - 1].size > 0)
+    and every row in rows { row.size == 0 or row[row.size - 1] > 0 }
+}
+
+// So there's only one way to store the same counts, and a table can be a key.
+pub proof fn is_stored_one_way(left: Breakdown, right: Breakdown) {
+  require every cell: Cell { left.count(cell) == right.count(cell) }
+  claim left == right
+
+  prove every row in 0..max(left.rows.size, right.rows.size) {
+    left.width(row) == right.width(row)
+  } by {
+    last = Cell { row, column: max(max(left.width(row), right.width(row)), 1) - 1 }
+    prove left.count(last) == right.count(last)
+  }
+
+  prove left.rows.size == right.rows.size
+  prove every row in 0..left.rows.size { left.rows[row] == right.rows[row] } by {
+    prove every column in 0..left.width(row) {
+      left.rows[row][column] == right.rows[row][column]
+    } by {
+      prove left.count(Cell { row, column }) == right.count(Cell { row, column })
+    }
+  }
+}
 
 pub fn Breakdown.new(tally: Tally, refinement: Refinement) -> Breakdown {
   spec entries = tally.counts.entry_list()
@@ -15,6 +44,7 @@ pub fn Breakdown.new(tally: Tally, refinement: Refinement) -> Breakdown {
 
   var rows = List<List<Int>>()
   for done, next in tally.counts.entry_list() {
+    invariant is_trimmed(rows)
     invariant rows.sum(row => row.sum()) == entries[..done].sum(entry => entry.value)
     invariant every cell: Cell {
       count_in(rows, cell) == belonging(entries[..done], refinement, cell)
@@ -27,6 +57,8 @@ pub fn Breakdown.new(tally: Tally, refinement: Refinement) -> Breakdown {
 }
 
 fn add(edit rows: List<List<Int>>, cell: Cell, count: Int) {
+  proved require count > 0 and is_trimmed(rows)
+  claim is_trimmed(rows)
   claim rows.sum(row => row.sum()) == (old rows).sum(row => row.sum()) + count
   claim every other: Cell {
     count_in(rows, other) == count_in(old rows, other) + if other == cell { count } else { 0 }
