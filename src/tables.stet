@@ -44,7 +44,6 @@ pub fn Breakdown.new(tally: Tally, refinement: Refinement) -> Breakdown {
 
   var rows = List<List<Int>>()
   for done, next in tally.counts.entry_list() {
-    invariant is_trimmed(rows)
     invariant rows.sum(row => row.sum()) == entries[..done].sum(entry => entry.value)
     invariant every cell: Cell {
       count_in(rows, cell) == belonging(entries[..done], refinement, cell)

@@ -58,7 +58,6 @@ proof fn drops_two_largest(pattern: [Int], largest: Int, second: Int) {
 
   permutations.has_a_parent(pattern, largest)
   parent = pattern.without(largest)
-  filter_without(pattern, largest, entry => entry < pattern.size - 1)
   filter_without(parent, second_at, entry => entry < pattern.size - 1)
   filter_all(parent.without(second_at), entry => entry < pattern.size - 1)
 }

@@ -5,8 +5,6 @@ pub proof fn of_nothing() { claim descents([]) == 0 and inversions([]) == 0 }
 proof fn descents_with_last(entries: [Int], last: Int) {
   claim descents(entries + [last])
     == descents(entries) + Int(entries.size > 0 and entries[entries.size - 1] > last)
-
-  unfold descents(entries)
 }
 
 proof fn inversions_with_last(entries: [Int], last: Int) {

@@ -4,7 +4,6 @@ proof fn keeps_pattern(symmetry: Symmetry, host: [Int], pattern: [Int]) {
   require is_arrangement(host), is_arrangement(pattern)
   claim has_pattern(symmetry.image(host), symmetry.image(pattern)) == has_pattern(host, pattern)
 
-  images.keep_patterns(host, pattern)
   images.inverse_undoes_itself(host)
   first_host = if symmetry.inverts { inverse(host) } else { host }
   first_pattern = if symmetry.inverts { inverse(pattern) } else { pattern }
