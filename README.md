@@ -12,7 +12,7 @@ Build it with `stet release -o out/avoid`.
 
 A set is written `132,4321` or `"Av(132, 4321)"`, and `"Av()"` forbids nothing. A pattern of ten or more entries has dots between them, as in `10.1.2.3.4.5.6.7.8.9`. `group` and `compare` take `--by` too.
 
-`-n` is the greatest length to compute, and is 10 by default. Every avoider is counted one by one, so the time grows with the counts: the 1.2 billion of Av(1324) at length 14 take about 10 seconds on four cores. `compare` and `check` stop counting soon after a failure, however large `-n` is.
+`-n` is the greatest length to compute, and is 10 by default. Every avoider is counted one by one, so the time grows with the counts: the 1.2 billion of Av(1324) at length 14 take about 10 seconds on four cores. A long pattern can be slow at lengths of 40 or more, even with few avoiders. `compare` and `check` stop counting soon after a failure, however large `-n` is.
 
 An equality gets one of three answers:
 
@@ -40,7 +40,7 @@ Any combination of reversal, complement and inverse can prove that plain counts 
 
 Only the rows that you write are checked. Commas separate counts, so leave them out of thousands. A value at a length beyond `-n` is reported as UNCHECKED.
 
-The exit code is 1 if a claim or a comparison fails, 3 if none fails but some values are unchecked, 2 for input that can't be read, and otherwise 0.
+The exit code is 1 if a claim or a comparison fails, 3 if none fails but some values are unchecked, 2 for input that can't be read, and otherwise 0. A run that breaks down exits with 102 if memory ran out, or else 101, as does one that would have passed but couldn't write its output.
 
 ## What's proved, and what's tested
 
@@ -63,7 +63,7 @@ Only tested:
 - Reading sets, drafts and options, and passing them to the proved functions.
 - The printed text, including the words for each symmetry, and the exit codes. Each command's output is compared with a brute-force model on short permutations.
 - That a symmetry is found whenever one applies. If one were missed, an equality would only be reported through the computed length.
-- The order of the groups, and which earlier group each is compared with.
+- The order of the groups, that each later one is compared with an earlier one, and which that is.
 
 As a check on the definitions, the counts are also compared with that model through length 7 or 8, along single branches to length 12, and with published counts.
 
