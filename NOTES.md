@@ -1,13 +1,9 @@
 # Notes
 
 ## Open questions
-- Does "by length, descents and inversions" ask for a table for each statistic, or for one joint table? Both are offered.
-- "Inversion" in "reversal, complement or inversion" is read as taking a permutation's inverse, and combinations of the three count as proofs too.
-- May a proof by symmetry first drop a pattern that contains another of its set? It does, since such a pattern forbids nothing more. So Av(123, 1234) = Av(321) is reported as proved.
-- Should a draft's joint table have to give every row of a length that it mentions? It needn't, so `Av(123) by both:` with only `3, 1: 0 2 2` is called right, though it covers 4 of the 5 avoiders. The alternative is to read a missing row as zeros, as a row's missing end is read, which would fail a table that's an excerpt.
-- Should a count with a thousands separator be refused? `2,740` or `2 740` is read as two counts, so a true sequence fails with "claimed 2, counted 2740". Refusing it would also refuse a list such as `1,42,132`.
-- Should `-n` have an upper limit? It has none, and memory grows with it even where the counts are small: `table 132,321 -n 700` takes 2 GB, and `table 123,321 -n 1000000000` runs out at once. Any fixed limit would refuse some runs that work.
-- Do long patterns matter at lengths far past 20? The search for a pattern tries its entries one by one, so `table 132,321,23456781 -n 60` takes a minute for a few hundred avoiders of each length. It would take another kind of search to do better.
+- In a generating function, what's the divisor of a negative power? It's taken to be the base, so `x^-101` is allowed, though `1/x^101` is refused for having no term through x^100.
+- May a generating function use `!`, `binom` or `sum` on constants, as in `x^3/3!`? It may not, since those are listed only for formulas.
+- Is `a` "already in use" as a sum's letter? It is, even in a formula that never calls it. `x` is free in a formula, and so is `k` in one for plain counts.
 
 ## Rules that must always hold
 1. A count is the number of permutations that avoid every one of my patterns. None is missed, counted twice, or put under the wrong descents or inversions.
@@ -16,8 +12,13 @@
 4. A symmetry is offered as a proof only if it turns one set into the other and keeps the statistic that I asked about.
 5. A failed claim is shown at the smallest length where it fails.
 6. A value of mine is never called right unless it was computed and matches.
+7. A formula is said to agree only at lengths where its exact value was worked out and equals the true count. Nothing is rounded, wrapped or skipped.
+8. A false or undefined formula is shown at the smallest length in its range where it fails.
+9. Changing `-n` never changes a generating function's coefficient, or whether it's refused.
 
 ## Other rules that a user would notice
+- A proof by symmetry first drops any pattern that contains another of its set, so Av(123, 1234) = Av(321) is reported as proved.
+- `-n` has no upper limit, and memory grows with it even where the counts are small: `table 132,321 -n 700` takes 2 GB.
 - Only classical patterns are read. One with dashes, such as 1-32, is refused, since it would mean a vincular pattern.
 - Tables are printed from length 1, without the zeros at the end of a row, or a joint table's rows that are all zero. A draft may still have a row for length 0, where the empty permutation is counted.
 - A draft's line, and so a comment, ends at LF, CR LF, a bare CR, or Unicode's next line, line separator or paragraph separator.
@@ -26,3 +27,9 @@
 - An equality that a symmetry proves isn't counted at all.
 - Two sets whose avoiders both run out are still said to agree only through the computed length.
 - Groups are in the order of their first sets. Each later group says where it first differs from the earlier one that it matches longest.
+- A sign may come before any operand, as in `2*-3` or `+1`.
+- `n! !` is refused as a double factorial, and `(n!)!` is allowed.
+- A sum's letter is in use only in its term, and not in its ends. An empty sum's term isn't worked out, so it can't make the value undefined. Every other part is, so `0*(1/0)` is undefined.
+- By descents or inversions, length 0 has just k = 0. `a(m,j)` is 0 for a j that no permutation reaches, but is undefined for a wrong m whatever j is.
+- A generating function is refused for breaking its rules even if its range is beyond `-n`.
+- Numbers and nesting have no limit. A value that's too large to hold, such as `2^10^30`, ends the run as a breakdown, and is never called undefined.
