@@ -1,10 +1,14 @@
 // Reads a draft's claims. README.md describes how they're written.
+import big { Integer }
+import scan { Scanner }
 import ./counts { Refinement }
+import ./expressions { Kind, name_letters }
+import ./formulas { Formula }
 import ./patterns { PatternSet }
 import ./values { ClaimedRow, Numeral }
 
 pub data Claim { line_number: Int, set: PatternSet, by: Refinement, equals: Expected }
-pub type Expected = other_set(PatternSet) | rows(List<ClaimedRow>)
+pub type Expected = other_set(PatternSet) | rows(List<ClaimedRow>) | formula(Formula)
 
 pub data BadDraft { reason: Text }
 data BadLine { reason: Text }
@@ -66,6 +70,12 @@ fn parse_equation(line: Line) -> Claim {
   (left, some(right)) = line.text.cut('=')
     else fail BadLine { reason: "expected a claim with = in it, or a heading that ends with :" }
 
+  if cut_at_has(left) is some((subject, left_side)) {
+    (set, by) = parse_subject(subject)
+    formula = parse_formula(by, left_side, right)
+    return Claim { line_number: line.number, set, by, equals: :formula(formula) }
+  }
+
   (set, left_by) = parse_subject(left)
   if left_by is not :length {
     fail BadLine { reason: "\"by\" goes after the second set, or in a heading that ends with :" }
@@ -79,6 +89,48 @@ fn parse_equation(line: Line) -> Claim {
   (totals, _) = parse_values(right)
   rows = List.filled_by(totals.size, i => ClaimedRow { length: i + 1, values: [totals[i]] })
   Claim { line_number: line.number, set, by: :length, equals: :rows(rows) }
+}
+
+// Splits "Av(132) by descents has a(n,k)" around the word "has".
+fn cut_at_has(text: Str) -> (Str, Str)? {
+  (subject, some(left_side)) = text.cut_text("has") else return none
+  is_spaced = (try left_side.get(0)).is_space()
+  before = try subject.bytes.last()
+  if is_spaced and (before.is_space() or before == ')') { (subject, left_side) } else { none }
+}
+
+// Reads the two sides of "a(n) = 2^(n-1) for n >= 2".
+fn parse_formula(by: Refinement, left: Str, right: Str) -> Formula {
+  kind = parse_left_side(by, left)
+  var input = scan.new(right)
+  read_formula(edit input, kind) catch e {
+    place: Text = if input.rest.is_blank() { "the end" } else { "\"{input.rest.trim()}\"" }
+    fail BadLine { reason: "{e.message}, before {place}" }
+  }
+}
+
+fn parse_left_side(by: Refinement, text: Str) -> Kind {
+  match (by, text.words().list().join("")[..]) {
+    (:both, _) => fail BadLine { reason: "a formula can't be by both descents and inversions" }
+    (:length, "a(n)") => :plain_formula
+    (:length, _) => fail BadLine { reason: "a formula for plain counts starts with a(n) =" }
+    (_, "a(n,k)") => :refined_formula
+    else => fail BadLine { reason: "a formula by {by.name} starts with a(n,k) =" }
+  }
+}
+
+fn read_formula(edit input: Scanner, kind: Kind) -> Formula {
+  expression = expressions.read(edit input, kind)
+  var start = Integer.from_int(1)
+  if input.eat_keyword("for", name_letters) {
+    input.expect_token("n")
+    input.expect_token(">=")
+    start = expressions.read_number(edit input) else fail input.error("expected a length")
+    input.expect_end()
+  }
+
+  if input.skip_to_token() is not none { fail input.error("expected an operator, such as *") }
+  Formula { expression, start }
 }
 
 // Reads "Av(132)" or "Av(132) by descents".

@@ -95,6 +95,41 @@ test refusal {
   "Av(12) by both:\n2: 1" => "line 2: expected a row of the form LENGTH, DESCENTS: COUNTS"
 }
 
+test "a formula is refused with what's wrong and where" {
+  (text, reason) = each(
+    ("Av(1) has a(n) = 2n + 1", `expected an operator, such as *, before "n + 1"`),
+    ("Av(1) has a(n) = 1 +", "expected a number, a name or (, before the end"),
+    ("Av(1) has a(n) = 1 for n >= -1", `expected a length, before "-1"`),
+    ("Av(1) has a(n,k) = 1", "a formula for plain counts starts with a(n) ="),
+    ("Av(1) by descents has a(n) = 1", "a formula by descents starts with a(n,k) ="),
+    ("Av(1) by both has a(n,k) = 1", "a formula can't be by both descents and inversions"),
+  )
+
+  expect refusal("Av(1) = 0\n{text}") == "line 2: {reason}"
+}
+
+test "no part of a formula's line is ignored" {
+  text = each(
+    "has a(n) = 1 for n > 1",
+    "has a(n) = 1 for k >= 1",
+    "has a(n) = 1 for n >= 1, 2",
+    "has a(n) = 1 for n >= 1+1",
+    "has a(n) = 1 by descents",
+    "has a(n) = 1 = 2",
+    "has a(m) = 1",
+    "has a(n+1) = 1",
+    "has a(n) =",
+    "has = 1",
+    "hasa(n) = 1",
+    "by lengthhas a(n) = 1",
+  )
+  expect parse("Av(1) {text}") fails BadDraft { .. }
+}
+
+test "spaces in a formula's line are optional" {
+  expect parse("Av(1)has a(n)=(n)for n>=02") == parse("Av(1)\thas  a ( n ) = n  for n >= 2")
+}
+
 test "words that would change a claim's meaning aren't ignored" {
   text = each("Av(1) = Av(1) = Av(12)", "Av(1) = Av(1) by peaks", "Av(1) by descents = Av(1)")
   expect parse(text) fails BadDraft { .. }

@@ -52,7 +52,7 @@ fn add_up(
 ) -> Fraction? {
   var total = Fraction.from_int(0), next = copy first
   while next.compare(last) <= 0 {
-    total = total.add(try evaluate(term, letters + [next], earlier))
+    total = total.add(try evaluate(term, letters + [copy next], earlier))
     next = next.add_int(1)
   }
 

@@ -5,6 +5,7 @@ import system
 import ./comparison
 import ./counts { Refinement, agree_at }
 import ./draft { Claim }
+import ./formulas { Formula }
 import ./groups
 import ./patterns { PatternSet }
 import ./report
@@ -109,6 +110,17 @@ fn judge_values(set: PatternSet, rows: [values.ClaimedRow], options: Options) ->
   (outcome, report.values_text(set, options.by, rows, verdict))
 }
 
+fn judge_formula(set: PatternSet, formula: Formula, options: Options) -> (Outcome, Text) {
+  verdict = formulas.check(set, options.by, formula, options.through)
+  outcome: Outcome = match verdict {
+    :agrees_through(_) => :passed
+    :unchecked => :unchecked
+    :wrong(_) => :failed
+  }
+
+  (outcome, report.formula_text(set, options.by, formula, verdict))
+}
+
 fn print_comparison(left: PatternSet, right: PatternSet, options: Options) -> Outcome {
   (outcome, finding) = judge_equality(left, right, options)
   print_now(finding)
@@ -122,6 +134,7 @@ fn print_checks(claims: [Claim], through: Length) -> Outcome {
     (outcome, finding) = match claimed.equals {
       :other_set(other) => judge_equality(claimed.set, other, options)
       :rows(rows) => judge_values(claimed.set, rows, options)
+      :formula(formula) => judge_formula(claimed.set, formula, options)
     }
 
     print_now("line {claimed.line_number}: {finding}")

@@ -10,6 +10,10 @@ fn expect_output(arguments: Str, exit_code: u8, lines: Str) {
   expect_run(arguments, CommandResult { exit_code, stdout: "{lines}\n" })
 }
 
+fn expect_findings(arguments: Str, claims: Str, exit_code: u8, lines: Str) {
+  expect_run(arguments, CommandResult { exit_code, stdout: "{lines}\n" }, claims)
+}
+
 fn expect_refusal(arguments: Str, message: Str, input: [u8] = []) {
   expect_run(arguments, CommandResult { exit_code: 2, stderr: "avoid: {message}\n" }, input)
 }
@@ -170,6 +174,89 @@ test "a comment doesn't hide the false claim on the next line" with scenarios {
 
   claims = "Av(132) = 1, 2, 5  # Catalan{each("\r", "\u{2028}")}Av(123) = Av(12)"
   expect_run("check -", CommandResult { exit_code: 1, stdout }, claims)
+}
+
+test "check confirms true formulas, sums and recurrences" with scenarios {
+  claims = """
+    # Theorems 1 to 6
+    Av(132) has a(n) = binom(2*n, n)/(n+1) for n >= 0
+    Av(123,2143) has a(n) = 3*a(n-1) - a(n-2) for n >= 3
+    Av(132) has a(n) = sum(i, 0, n-1, a(i)*a(n-1-i))  # by the place of n
+    Av(1234) has a(n) = sum(k, 0, n, binom(2*k,k)*binom(n+1,k+1)*binom(n+2,k+1))/((n+1)^2*(n+2))
+    Av(1342) has a(n) = (-1)^(n-1)*(7*n^2-3*n-2)/2 + 3*sum(i, 2, n, (-1)^(n-i)*2^(i+1)*(2*i-4)!/(i!*(i-2)!)*binom(n-i+2, 2))
+    Av(132, 231) has a(n) = sum(i, 0, n-1, sum(j, 1, binom(n-1, i), 1))
+    Av(132) = 1, 2, 5
+    """
+
+  expect_findings("check - -n 8", claims, 0, """
+    line 2: Av(132): agrees with the formula from length 0 through length 8, and isn't proved beyond it
+    line 3: Av(123, 2143): agrees with the formula from length 3 through length 8, and isn't proved beyond it
+    line 4: Av(132): agrees with the formula from length 1 through length 8, and isn't proved beyond it
+    line 5: Av(1234): agrees with the formula from length 1 through length 8, and isn't proved beyond it
+    line 6: Av(1342): agrees with the formula from length 1 through length 8, and isn't proved beyond it
+    line 7: Av(132, 231): agrees with the formula from length 1 through length 8, and isn't proved beyond it
+    line 8: Av(132): the claimed values are right, the last at length 3
+    7 claims: 0 failed, 0 with unchecked values
+    """)
+}
+
+test "check shows where a formula is first false or undefined" with scenarios {
+  claims = """
+    Av(1324) has a(n) = sum(k,0,n,binom(2*k,k)*binom(n+1,k+1)*binom(n+2,k+1))/((n+1)^2*(n+2))
+    Av(132) has a(n) = binom(2*n,n)/(n+2) for n >= 4
+    Av(123, 2143) has a(n) = 3*a(n-1) - a(n-2)
+    Av(132) has a(n) = a(n)
+    Av(12) has a(n) = 1 + 0*(1/(n-5))
+    Av(12) has a(n) = 1 + 0*binom(n, n/2) for n >= 2
+    Av(132, 231) has a(n) = 2^(n-1) for n >= 0
+    Av(12) has a(n) = -2^2 + 2^3^2*8/4/2 - 2^3!*2^-1 - 0^0*500
+    Av(132) has a(n) = 0 for n >= 12
+    """
+
+  expect_findings("check -", claims, 1, """
+    line 1: Av(1324): FAILS at length 7: claimed 2761, counted 2762
+    line 2: Av(132): FAILS at length 4: claimed 35/3, counted 14
+    line 3: Av(123, 2143): FAILS at length 1: claimed an undefined value, counted 1
+    line 4: Av(132): FAILS at length 1: claimed an undefined value, counted 1
+    line 5: Av(12): FAILS at length 5: claimed an undefined value, counted 1
+    line 6: Av(12): FAILS at length 3: claimed an undefined value, counted 1
+    line 7: Av(132, 231): FAILS at length 0: claimed 1/2, counted 1
+    line 8: Av(12): FAILS at length 1: claimed -24, counted 1
+    line 9: Av(132): UNCHECKED from length 12, with no failure before it (needs --through 12)
+    9 claims: 8 failed, 1 with unchecked values
+    """)
+}
+
+test "check tries a refined formula for every k" with scenarios {
+  claims = """
+    Av(132) by descents has a(n,k) = binom(n,k)*binom(n,k+1)/n
+    Av() by descents has a(n, k) = (k+1)*a(n-1, k) + (n-k)*a(n-1, k-1)
+    Av(132, 231) by inversions has a(n,k) = a(n-1,k) + a(n-1,k-n+1) for n >= 2
+    Av(123) by descents has a(n,k) = binom(n,k)*binom(n,k+1)/n
+    Av(321) by inversions has a(n,k) = sum(i, 0, n-1, a(n-1, k-i))
+    """
+
+  expect_findings("check - -n 7", claims, 1, """
+    line 1: Av(132) by descents: agrees with the formula from length 1 through length 7, and isn't proved beyond it
+    line 2: Av() by descents: agrees with the formula from length 1 through length 7, and isn't proved beyond it
+    line 3: Av(132, 231) by inversions: agrees with the formula from length 2 through length 7, and isn't proved beyond it
+    line 4: Av(123) by descents: FAILS at length 3 with 0 descents: claimed 1, counted 0
+    line 5: Av(321) by inversions: FAILS at length 3 with 3 inversions: claimed 1, counted 0
+    5 claims: 2 failed, 0 with unchecked values
+    """)
+}
+
+test "a formula that starts beyond -n is unchecked" with scenarios {
+  claims = """
+    Av(123, 321) has a(n) = 0 for n >= 5
+    Av(123, 321) has a(n) = 0 for n >= 6
+    """
+
+  expect_findings("check - -n 5", claims, 3, """
+    line 1: Av(123, 321): agrees with the formula from length 5 through length 5, and isn't proved beyond it
+    line 2: Av(123, 321): UNCHECKED from length 6, with no failure before it (needs --through 6)
+    2 claims: 0 failed, 1 with unchecked values
+    """)
 }
 
 test "a draft that can't be read is refused before any claim is checked" with scenarios {

@@ -2,6 +2,7 @@
 import unicode
 import ./comparison { Difference }
 import ./counts { Cell, Refinement }
+import ./formulas { Formula }
 import ./groups { Group }
 import ./patterns { PatternSet }
 import ./symmetries { Symmetry }
@@ -93,8 +94,7 @@ pub fn values_text(
   greatest = rows.map(row => row.length).max() else panic("a draft's tables have rows")
   finding: Text = match verdict {
     :all_right => "the claimed values are right, the last at length {greatest}"
-    :unchecked_from(length) =>
-      "UNCHECKED from length {length}, with no failure before it (needs --through {greatest})"
+    :unchecked_from(length) => unchecked_text("{length}", "{greatest}")
     :wrong(found) => {
       place = place_text(found.length, refinement, found.cell)
       "FAILS at {place}: claimed {found.claimed}, counted {found.counted}"
@@ -102,6 +102,30 @@ pub fn values_text(
   }
 
   "{set}{qualifier(refinement)}: {finding}"
+}
+
+pub fn formula_text(
+  set: PatternSet,
+  refinement: Refinement,
+  formula: Formula,
+  verdict: formulas.Verdict,
+) -> Text {
+  start = "{formula.start}"
+  finding: Text = match verdict {
+    :agrees_through(length) => "agrees with the formula from length {start} through length {length}, and isn't proved beyond it"
+    :unchecked => unchecked_text(start, start)
+    :wrong(found) => {
+      place = place_text(found.length, refinement, found.cell)
+      claimed: Text = if found.claimed is some(value) { "{value}" } else { "an undefined value" }
+      "FAILS at {place}: claimed {claimed}, counted {found.counted}"
+    }
+  }
+
+  "{set}{qualifier(refinement)}: {finding}"
+}
+
+fn unchecked_text(first: Str, needed: Str) -> Text {
+  "UNCHECKED from length {first}, with no failure before it (needs --through {needed})"
 }
 
 pub fn summary_text(claims: Int, failed: Int, unchecked: Int) -> Text {
