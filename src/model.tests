@@ -133,3 +133,10 @@ pub fn rows(set: PatternSet, by: Refinement, through: Int) -> List<Row> {
 
   all
 }
+
+// The true count for each k, from 0 to the most that any permutation of this length has.
+pub fn formula_row(set: PatternSet, by: Refinement, length: Int) -> List<Int> {
+  most = permutations(length).map(each => statistics(each, by).last() else 0).max() else 0
+  columns = distribution(set, by, length).map(each => each.last() else 0)
+  List.filled_by(most + 1, k => columns.count(column => column == k))
+}
