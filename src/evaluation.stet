@@ -16,6 +16,7 @@ pub fn evaluate(expression: Expression, letters: [Integer], earlier: [Breakdown]
       apply(operator, try evaluate(left, letters, earlier), try evaluate(right, letters, earlier))
     :factorial(operand) =>
       Fraction.from_integer(try integers.factorial(try evaluate_whole(operand, letters, earlier)))
+    :root(_) => panic("only a generating function is read with sqrt, and not in an exponent")
     :sum(from, to, term) => {
       first = try evaluate_whole(from, letters, earlier)
       add_up(term, first, try evaluate_whole(to, letters, earlier), letters, earlier)

@@ -8,26 +8,35 @@ pub type Expression =
   | negation(Expression)
   | binary(Operator, Expression, Expression)
   | factorial(Expression)
+  | root(Expression)
   | sum(from: Expression, to: Expression, term: Expression)  // The term has one more letter.
   | count(length: Expression, column: Expression)            // A plain count is in column 0.
 
 pub type Operator = plus | minus | times | over | power | binomial
 
 // What an expression is for decides which names it may use.
-pub table Kind    | letters: Str | functions: Str | description: Str {
-  plain_formula   | "n"          | "a binom sum"  | "a formula for a(n)"
-  refined_formula | "nk"         | "a binom sum"  | "a formula for a(n,k)"
+pub table Kind        | letters: Str | functions: Str | description: Str {
+  plain_formula       | "n"          | "a binom sum"  | "a formula for a(n)"
+  refined_formula     | "nk"         | "a binom sum"  | "a formula for a(n,k)"
+  generating_function | "x"          | "sqrt"         | "a generating function"
+  generating_exponent | ""           | ""             | "a generating function's exponent"
 }
+
+fn Kind.is_formula(self) -> Bool { self is :plain_formula | :refined_formula }
+
+fn Kind.refusal(self, name: Str) -> Text { "\"{name}\" isn't allowed here in {@description}" }
 
 // The letters are the kind's own, and then those of the sums around this part.
 data Scope { kind: Kind, letters: Text }
+
+fn outermost(kind: Kind) -> Scope { Scope { kind, letters: kind.letters } }
 
 const digits = ascii_set("0123456789")
 pub const name_letters = ascii_set_where(byte => byte.is_letter())
 
 // Reads as much as makes an expression, and leaves the rest.
 pub fn read(edit input: Scanner, kind: Kind) -> Expression {
-  read_terms(edit input, Scope { kind, letters: kind.letters })
+  read_terms(edit input, outermost(kind))
 }
 
 pub fn read_number(edit input: Scanner) -> Integer? {
@@ -73,10 +82,13 @@ fn read_factor(edit input: Scanner, scope: Scope) -> Expression {
   var base = read_operand(edit input, scope)
   if input.eat_token("!") {
     if input.eat_token("!") { fail input.error("the double factorial !! isn't allowed") }
+    if not scope.kind.is_formula() { fail input.error(scope.kind.refusal("!")) }
     base = :factorial(base)
   }
 
-  if input.eat_token("^") { :binary(:power, base, read_factor(edit input, scope)) } else { base }
+  if not input.eat_token("^") { return base }
+  above = if scope.kind.is_formula() { copy scope } else { outermost(:generating_exponent) }
+  :binary(:power, base, read_factor(edit input, above))
 }
 
 fn read_operand(edit input: Scanner, scope: Scope) -> Expression {
@@ -86,9 +98,7 @@ fn read_operand(edit input: Scanner, scope: Scope) -> Expression {
   name = input.eat_word(name_letters)
   if name.is_empty() { fail input.error("expected a number, a name or (") }
   if name.size == 1 and scope.letters.find(name[0]) is some(position) { return :letter(position) }
-  if not scope.kind.functions.words().has(name) {
-    fail input.error("\"{name}\" isn't allowed here in {scope.kind.description}")
-  }
+  if not scope.kind.functions.words().has(name) { fail input.error(scope.kind.refusal(name)) }
 
   input.expect_token("(")
   read_call(edit input, name, scope)
@@ -98,6 +108,7 @@ fn read_operand(edit input: Scanner, scope: Scope) -> Expression {
 fn read_call(edit input: Scanner, name: Str, scope: Scope) -> Expression {
   match name {
     "sum" => read_sum(edit input, scope)
+    "sqrt" => :root(read_until(edit input, ")", scope))
     "binom" =>
       :binary(:binomial, read_until(edit input, ",", scope), read_until(edit input, ")", scope))
     "a" if scope.kind is :refined_formula =>

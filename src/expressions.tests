@@ -82,3 +82,19 @@ test "bad syntax is refused" {
 }
 
 expect refusal("a(n-1)", :refined_formula) is not none
+
+test "a generating function has its own names, and none in an exponent" {
+  text = each(
+    "n",
+    "a(1)",
+    "binom(2,1)",
+    "sum(i,0,1,x)",
+    "3!",
+    "x^3!",
+    "2^x",
+    "x^(0*x)",
+    "x^sqrt(1)",
+    "x^-2^x",
+  )
+  expect refusal(text, :generating_function)?.contains("isn't allowed here") == true
+}
