@@ -2,8 +2,9 @@
 import big { Integer }
 import scan { Scanner }
 import ./counts { Refinement }
-import ./expressions { Kind, name_letters }
+import ./expressions { Expression, Kind, name_letters }
 import ./formulas { Formula }
+import ./generating
 import ./patterns { PatternSet }
 import ./values { ClaimedRow, Numeral }
 
@@ -103,23 +104,31 @@ fn cut_at_has(text: Str) -> (Str, Str)? {
 fn parse_formula(by: Refinement, left: Str, right: Str) -> Formula {
   kind = parse_left_side(by, left)
   var input = scan.new(right)
-  read_formula(edit input, kind) catch e {
+  (expression, start) = read_right_side(edit input, kind) catch e {
     place: Text = if input.rest.is_blank() { "the end" } else { "\"{input.rest.trim()}\"" }
     fail BadLine { reason: "{e.message}, before {place}" }
   }
+
+  if kind is not :generating_function { return Formula { rule: :value_of(expression), start } }
+  series = generating.to_series(expression) catch e { fail BadLine { reason: e.reason } }
+  Formula { rule: :coefficient_of(series), start }
 }
 
 fn parse_left_side(by: Refinement, text: Str) -> Kind {
   match (by, text.words().list().join("")[..]) {
     (:both, _) => fail BadLine { reason: "a formula can't be by both descents and inversions" }
     (:length, "a(n)") => :plain_formula
-    (:length, _) => fail BadLine { reason: "a formula for plain counts starts with a(n) =" }
+    (:length, "A(x)") => :generating_function
+    (:length, _) => fail BadLine {
+      reason: "a formula for plain counts starts with a(n) = or A(x) =",
+    }
     (_, "a(n,k)") => :refined_formula
     else => fail BadLine { reason: "a formula by {by.name} starts with a(n,k) =" }
   }
 }
 
-fn read_formula(edit input: Scanner, kind: Kind) -> Formula {
+// Reads the expression, and the length that the claim starts at.
+fn read_right_side(edit input: Scanner, kind: Kind) -> (Expression, Integer) {
   expression = expressions.read(edit input, kind)
   var start = Integer.from_int(1)
   if input.eat_keyword("for", name_letters) {
@@ -130,7 +139,7 @@ fn read_formula(edit input: Scanner, kind: Kind) -> Formula {
   }
 
   if input.skip_to_token() is not none { fail input.error("expected an operator, such as *") }
-  Formula { expression, start }
+  (expression, start)
 }
 
 // Reads "Av(132)" or "Av(132) by descents".

@@ -13,6 +13,11 @@ const sample = """
     0: 1
   """
 
+const formula_sample = """
+  Av(132) by descents has a(n,k) = sum(i, 0, n-1, a(i,k)*binom(n,i)!)/2^-k for n >= 2
+  Av(132) has A(x) = (1-sqrt(1-4*x))/(2*x)^1 for n >= 0
+  """
+
 fn about_132(line_number: Int, by: Refinement, equals: Expected) -> Claim {
   Claim { line_number, set: PatternSet { patterns: [[1, 3, 2]] }, by, equals }
 }
@@ -100,7 +105,9 @@ test "a formula is refused with what's wrong and where" {
     ("Av(1) has a(n) = 2n + 1", `expected an operator, such as *, before "n + 1"`),
     ("Av(1) has a(n) = 1 +", "expected a number, a name or (, before the end"),
     ("Av(1) has a(n) = 1 for n >= -1", `expected a length, before "-1"`),
-    ("Av(1) has a(n,k) = 1", "a formula for plain counts starts with a(n) ="),
+    ("Av(1) has a(n,k) = 1", "a formula for plain counts starts with a(n) = or A(x) ="),
+    ("Av(1) by inversions has A(x) = 1", "a formula by inversions starts with a(n,k) ="),
+    ("Av(1) has A(x) = n+1", `"n" isn't allowed here in a generating function, before "+1"`),
     ("Av(1) by descents has a(n) = 1", "a formula by descents starts with a(n,k) ="),
     ("Av(1) by both has a(n,k) = 1", "a formula can't be by both descents and inversions"),
   )
@@ -136,7 +143,7 @@ test "words that would change a claim's meaning aren't ignored" {
 }
 
 test "a damaged draft is read or refused, without a panic" (position: u16, new_byte: u8?) {
-  var input = copy sample.bytes
+  var input = copy each(sample, formula_sample).bytes
   index = Int(position) % input.size
   if new_byte is some(byte) { input[index] = byte } else { input.truncate(index) }
   _ = refusal(input.utf8_lossy())

@@ -5,10 +5,12 @@ import ./evaluation
 import ./expressions { Expression }
 import ./fractions { Fraction }
 import ./patterns { PatternSet }
+import ./series { Series }
 import ./tables { Table }
 
 // It's claimed for every length from `start`, which may be one that no Int can hold.
-pub data Formula { expression: Expression, start: Integer } where not start.negative
+pub data Formula { rule: Rule, start: Integer } where not start.negative
+pub type Rule = value_of(Expression) | coefficient_of(Series)
 
 // `claimed` is none if the formula is undefined there.
 pub data Mismatch { length: Size, cell: Cell, claimed: Fraction?, counted: Int }
@@ -25,28 +27,38 @@ pub fn check(set: PatternSet, by: Refinement, formula: Formula, through: Size) -
   var first: Size = start, last: Size = start
   loop {
     table = tables.tabulate(set, by, last)
-    for length in first..table.size {
-      if find_mismatch(formula, by, table, length) is some(found) { return :wrong(found) }
-    }
-
+    if first_mismatch(formula.rule, by, table, first) is some(found) { return :wrong(found) }
     if last == through { return :agrees_through(last) }
     (first, last) = (last + 1, tables.step_toward(last, through))
   }
 }
 
-fn find_mismatch(formula: Formula, by: Refinement, table: Table, length: Size) -> Mismatch? {
-  for column in 0..=last_column(by, length) {
-    letters = [Integer.from_int(length), Integer.from_int(column)]
-    in_use = if by is :length { letters[..1] } else { letters[..] }
-    claimed = evaluation.evaluate(formula.expression, in_use, table[..length])
-    cell = Cell { column }
-    counted = table[length].count(cell)
-    if claimed?.to_integer()?.to_int() != counted {
-      return Mismatch { length, cell, claimed, counted }
+// Looks at the table's lengths from `first` on.
+fn first_mismatch(rule: Rule, by: Refinement, table: Table, first: Size) -> Mismatch? {
+  coefficients = if rule is :coefficient_of(series) { series.coefficients(table.size) } else { [] }
+  for length in first..table.size {
+    for column in 0..=last_column(by, length) {
+      claimed = match rule {
+        :value_of(expression) =>
+          evaluation.evaluate(expression, letters(by, length, column), table[..length])
+        :coefficient_of(_) => coefficients[length]
+      }
+
+      cell = Cell { column }
+      counted = table[length].count(cell)
+      if claimed?.to_integer()?.to_int() != counted {
+        return Mismatch { length, cell, claimed, counted }
+      }
     }
   }
 
   none
+}
+
+// The values of n and, for a refined formula, k.
+fn letters(by: Refinement, length: Size, column: Size) -> List<Integer> {
+  n = Integer.from_int(length)
+  if by is :length { [n] } else { [n, Integer.from_int(column)] }
 }
 
 // The most descents or inversions that any permutation of this length has, avoider or not.

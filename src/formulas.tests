@@ -70,13 +70,14 @@ test "a recurrence reads the true counts, and can't read ahead in a longer table
 
 test "longer steps neither skip a slip nor pass the last length" {
   slip = each(15..=40)
-  line = "Av(12) has a(n) = 1 + {only_at(:length, slip, 0)}"
+  line = "Av(12) has " + each("a(n) = 1 + {only_at(:length, slip, 0)}", "A(x) = 1/(1-x) + x^{slip}")
   expect verdict(line, 100) == wrong(slip, 0, 2, 1)
   expect verdict(line, slip - 1) == :agrees_through(slip - 1)
 }
 
 test "an early failure is found at once, however far she asks to go" {
   expect verdict("Av(1324) has a(n) = n!", 1 << 56) == wrong(4, 0, 24, 23)
+  expect verdict("Av(1324) has A(x) = 2/(1+sqrt(1-4*x))", 1 << 56) == wrong(3, 0, 5, 6)
 }
 
 test "a start that's too large for an Int doesn't wrap around" {

@@ -246,6 +246,67 @@ test "check tries a refined formula for every k" with scenarios {
     """)
 }
 
+test "check compares a generating function's coefficients" with scenarios {
+  claims = """
+    Av(132) has A(x) = (1 - sqrt(1-4*x))/(2*x)
+    Av(132) has A(x) = 1/(2*x) - sqrt(1-4*x)*x^-1/2 for n >= 0
+    Av(1342) has A(x) = 32*x/(1 + 20*x - 8*x^2 - sqrt(1-8*x)^3) for n >= 0
+    Av(2413, 3142) has A(x) = (1 - x - sqrt(1 - 6*x + x^2))/2
+    Av(2413, 3142) has A(x) = (1 - x - sqrt(1 - 6*x + x^2))/2 for n >= 0
+    Av(123, 2143) has A(x) = (1-2*x)/(1 - 3*x + x^2) + x^6/3
+    Av(12) has A(x) = x^40/((1 + x^40 - x^41) - 1)
+    """
+
+  expect_findings("check - -n 8", claims, 1, """
+    line 1: Av(132): agrees with the formula from length 1 through length 8, and isn't proved beyond it
+    line 2: Av(132): agrees with the formula from length 0 through length 8, and isn't proved beyond it
+    line 3: Av(1342): agrees with the formula from length 0 through length 8, and isn't proved beyond it
+    line 4: Av(2413, 3142): agrees with the formula from length 1 through length 8, and isn't proved beyond it
+    line 5: Av(2413, 3142): FAILS at length 0: claimed 0, counted 1
+    line 6: Av(123, 2143): FAILS at length 6: claimed 268/3, counted 89
+    line 7: Av(12): agrees with the formula from length 1 through length 8, and isn't proved beyond it
+    7 claims: 2 failed, 0 with unchecked values
+    """)
+}
+
+test "check rounds and wraps nothing in a formula" with scenarios {
+  claims = """
+    Av(132, 321) has a(n) = n!/(2*(n-2)!) + 1 for n >= 2
+    Av(12) has a(n) = 1 + binom(n, 30)*2^128
+    Av(12) has A(x) = 1/(1-x) + x^35/10^20
+    Av(1324) has a(n) = n!
+    """
+
+  expect_findings("check - -n 40", claims, 1, """
+    line 1: Av(132, 321): agrees with the formula from length 2 through length 40, and isn't proved beyond it
+    line 2: Av(12): FAILS at length 30: claimed 340282366920938463463374607431768211457, counted 1
+    line 3: Av(12): FAILS at length 35: claimed 100000000000000000001/100000000000000000000, counted 1
+    line 4: Av(1324): FAILS at length 4: claimed 24, counted 23
+    4 claims: 3 failed, 0 with unchecked values
+    """)
+}
+
+test "a generating function is refused whatever -n is, even outside its range" with scenarios {
+  command = "check - -n {each(1, 10, 200)}"
+  expect_refusal(
+    command,
+    "line 3: the generating function has negative powers of x",
+    """
+      Av(132) = 1, 2, 6
+      Av(132) has a(n) = binom(2*n,n)/(n+1)
+      Av(132) has A(x) = (1 + sqrt(1-4*x))/(2*x) for n >= 20
+      """,
+  )
+  expect_refusal(
+    command,
+    "line 2: a divisor is zero, or has no nonzero term through x^100",
+    """
+      Av(132) has A(x) = 2/(1 + sqrt(1-4*x))
+      Av(132) has A(x) = x/(sqrt(1-4*x)^2 - 1 + 4*x)
+      """,
+  )
+}
+
 test "a formula that starts beyond -n is unchecked" with scenarios {
   claims = """
     Av(123, 321) has a(n) = 0 for n >= 5
