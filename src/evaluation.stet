@@ -2,12 +2,28 @@
 import big { Integer }
 import ./counts { Cell }
 import ./expressions { Expression, Operator }
-import ./fractions { Fraction }
+import ./fractions { Fraction, value_or_none }
 import ./integers
+import ./meanings { Subject, as_whole, combined, earlier_count, meaning, summed }
 import ./tables { Breakdown }
+
+// These are the true counts at just the lengths before the subject's.
+pub spec fn leads_up_to(earlier: [Breakdown], subject: Subject) -> Bool {
+  opaque
+
+  earlier.size == subject.length and tables.is_true_table(earlier, subject.set, subject.by)
+}
+
+pub spec fn values_of(letters: [Integer]) -> [Int] { letters.map(letter => letter.value()) }
 
 // Returns none if the value is undefined. `earlier` has just the lengths that `a` may be given.
 pub fn evaluate(expression: Expression, letters: [Integer], earlier: [Breakdown]) -> Fraction? {
+  claim every subject: Subject {
+    if leads_up_to(earlier, subject) {
+      value_or_none(result) == meaning(expression, values_of(letters), subject)
+    }
+  }
+
   match expression {
     :number(number) => Fraction.from_integer(number)
     :letter(position) => Fraction.from_integer(letters[position])
@@ -29,10 +45,18 @@ pub fn evaluate(expression: Expression, letters: [Integer], earlier: [Breakdown]
 }
 
 fn evaluate_whole(expression: Expression, letters: [Integer], earlier: [Breakdown]) -> Integer? {
+  claim every subject: Subject {
+    if leads_up_to(earlier, subject) {
+      result?.value() == as_whole(meaning(expression, values_of(letters), subject))
+    }
+  }
+
   (try evaluate(expression, letters, earlier)).to_integer()
 }
 
 fn apply(operator: Operator, left: Fraction, right: Fraction) -> Fraction? {
+  claim value_or_none(result) == combined(operator, left.value(), right.value())
+
   match operator {
     :plus => left.add(right)
     :minus => left.sub(right)
@@ -51,8 +75,31 @@ fn add_up(
   letters: [Integer],
   earlier: [Breakdown],
 ) -> Fraction? {
+  claim every subject: Subject {
+    if leads_up_to(earlier, subject) {
+      value_or_none(result)
+        == summed(term, first.value(), last.value(), values_of(letters), subject)
+    }
+  }
+
   var total = Fraction.from_int(0), next = copy first
   while next.compare(last) <= 0 {
+    invariant first.value() <= next.value() <= max(first.value(), last.value() + 1)
+    invariant every subject: Subject {
+      if leads_up_to(earlier, subject) {
+        summed(term, first.value(), next.value() - 1, values_of(letters), subject) == total.value()
+      }
+    }
+
+    prove values_of(letters + [next]) == values_of(letters) + [next.value()]
+    prove every subject: Subject {
+      if meaning(term, values_of(letters) + [next.value()], subject) is none {
+        summed(term, first.value(), last.value(), values_of(letters), subject) is none
+      }
+    } by {
+      spoils_the_sum(term, first.value(), next.value(), last.value(), values_of(letters), subject)
+    }
+
     total = total.add(try evaluate(term, letters + [copy next], earlier))
     next = next.add_int(1)
   }
@@ -60,7 +107,28 @@ fn add_up(
   total
 }
 
+proof fn spoils_the_sum(
+  term: Expression,
+  first: Int,
+  at: Int,
+  last: Int,
+  letters: [Int],
+  subject: Subject,
+) {
+  require first <= at <= last, meaning(term, letters + [at], subject) is none
+  claim summed(term, first, last, letters, subject) is none
+  decreases last - at
+
+  if at < last { spoils_the_sum(term, first, at, last - 1, letters, subject) }
+}
+
 fn look_up(earlier: [Breakdown], length: Integer, column: Integer) -> Fraction? {
+  claim every subject: Subject {
+    if leads_up_to(earlier, subject) {
+      value_or_none(result) == earlier_count(subject, length.value(), column.value())
+    }
+  }
+
   breakdown = try earlier.get(try length.to_int())
   if column.to_int() is some(small) and Size.of(small) is some(position) {
     Fraction.from_int(breakdown.count(Cell { column: position }))
