@@ -1,10 +1,14 @@
 // Checks a formula against one set's counts.
 import big { Integer }
-import ./counts { Cell, Refinement }
+import ./counts { Cell, Place, Refinement, true_count }
 import ./evaluation
+import ./expansions
 import ./expressions { Expression }
-import ./fractions { Fraction }
+import ./fractions { Fraction, value_or_none }
+import ./meanings { Subject }
 import ./patterns { PatternSet }
+import ./permutations
+import ./ratios { Ratio, whole }
 import ./series { Series }
 import ./tables { Table }
 
@@ -17,33 +21,146 @@ pub data Mismatch { length: Size, cell: Cell, claimed: Fraction?, counted: Int }
 
 pub type Verdict = agrees_through(Size) | unchecked | wrong(Mismatch)
 
+// What the rule gives for a column, or none if it's undefined there.
+pub spec fn claimed_value(rule: Rule, subject: Subject, column: Int) -> Ratio? {
+  match rule {
+    :value_of(expression) if subject.by is :length =>
+      meanings.meaning(expression, [subject.length], subject)
+    :value_of(expression) => meanings.meaning(expression, [subject.length, column], subject)
+    :coefficient_of(series) => expansions.coefficient(series, subject.length)
+  }
+}
+
+// The cells that a formula speaks of: one plain count, or one for each k that a permutation can
+// have.
+pub spec fn is_covered(subject: Subject, cell: Cell) -> Bool {
+  n = subject.length
+  cell.row == 0 and match subject.by {
+    :length => cell.column == 0
+    :descents => cell.column == 0 or cell.column < n
+    :inversions | :both => 2 * cell.column <= n * (n - 1)
+  }
+}
+
+pub spec fn count_in(subject: Subject, cell: Cell) -> Int {
+  true_count(subject.set.patterns, Place { length: subject.length, by: subject.by, cell })
+}
+
+// So no avoider is in a cell that a formula escapes being checked in.
+pub proof fn covers_every_avoider(subject: Subject, cell: Cell) {
+  require subject.by is not :both, subject.length >= 0, not is_covered(subject, cell)
+  claim count_in(subject, cell) == 0
+
+  permutations.lists_only_arrangements(subject.length)
+  prove every entries in permutations.permutations(subject.length) {
+    not counts.belongs(entries, subject.by, cell)
+  } by {
+    permutations.statistics_are_bounded(entries)
+  }
+}
+
+pub spec fn is_right(rule: Rule, subject: Subject, cell: Cell) -> Bool {
+  opaque
+
+  claimed_value(rule, subject, cell.column) == whole(count_in(subject, cell))
+}
+
+pub spec fn holds_at(rule: Rule, set: PatternSet, by: Refinement, length: Int) -> Bool {
+  opaque
+
+  subject = Subject { set, by, length }
+  every cell: Cell {
+    if is_covered(subject, cell) { is_right(rule, subject, cell) }
+  }
+}
+
+// The mismatch sets the rule's exact value against the true count, at the least k where they
+// differ.
+pub spec fn refutes(found: Mismatch, rule: Rule, set: PatternSet, by: Refinement) -> Bool {
+  subject = Subject { set, by, length: found.length }
+  is_covered(subject, found.cell)
+    and value_or_none(found.claimed) == claimed_value(rule, subject, found.cell.column)
+    and found.counted == count_in(subject, found.cell)
+    and not is_right(rule, subject, found.cell)
+    and every column in 0..found.cell.column { is_right(rule, subject, Cell { column }) }
+}
+
 // Counts to greater and greater lengths, so that an early failure is found quickly.
 pub fn check(set: PatternSet, by: Refinement, formula: Formula, through: Size) -> Verdict {
   require by is not :both
+
+  // A formula is said to agree only where its exact value is the true count.
+  claim if result is :agrees_through(n) {
+    n == through
+      and formula.start.value() <= n
+      and every length in formula.start.value()..=n { holds_at(formula.rule, set, by, length) }
+  }
+
+  // A failure is real and within the formula's range, and there's none at a smaller length there.
+  claim if result is :wrong(found) {
+    formula.start.value() <= found.length <= through
+      and refutes(found, formula.rule, set, by)
+      and not holds_at(formula.rule, set, by, found.length)
+      and every length in formula.start.value()..found.length {
+        holds_at(formula.rule, set, by, length)
+      }
+  }
+
+  claim (result is :unchecked) == (formula.start.value() > through)
+
+  // She never waits for a count that goes more than a sixteenth past a failure.
+  claim before tables.tabulate(_, _, counted) {
+    every n in formula.start.value()..counted {
+      counted <= n + n / 16 or holds_at(formula.rule, set, by, n)
+    }
+  }
 
   start = formula.start.to_int() else return :unchecked
   if start > through { return :unchecked }
 
   var first: Size = start, last: Size = start
   loop {
-    table = tables.tabulate(set, by, last)
-    if first_mismatch(formula.rule, by, table, first) is some(found) { return :wrong(found) }
+    invariant start <= first <= last <= min(through, first + first / 16)
+    invariant every length in start..first { holds_at(formula.rule, set, by, length) }
+
+    if first_mismatch(set, by, formula.rule, first, last) is some(found) { return :wrong(found) }
     if last == through { return :agrees_through(last) }
     (first, last) = (last + 1, tables.step_toward(last, through))
   }
 }
 
-// Looks at the table's lengths from `first` on.
-fn first_mismatch(rule: Rule, by: Refinement, table: Table, first: Size) -> Mismatch? {
+fn first_mismatch(
+  set: PatternSet,
+  by: Refinement,
+  rule: Rule,
+  first: Size,
+  last: Size,
+) -> Mismatch? {
+  claim if result is some(found) {
+    first <= found.length <= last
+      and refutes(found, rule, set, by)
+      and every length in first..found.length { holds_at(rule, set, by, length) }
+  } else {
+    every length in first..=last { holds_at(rule, set, by, length) }
+  }
+
+  table = tables.tabulate(set, by, last)
   coefficients = if rule is :coefficient_of(series) { series.coefficients(table.size) } else { [] }
   for length in first..table.size {
-    for column in 0..=last_column(by, length) {
+    invariant every done in first..length { holds_at(rule, set, by, done) }
+
+    spec subject = Subject { set, by, length }
+    prove evaluation.leads_up_to(table[..length], subject)
+    for column in 0..last_column(by, length) + 1 {
+      invariant every done in 0..column { is_right(rule, subject, Cell { column: done }) }
+
       claimed = match rule {
         :value_of(expression) =>
           evaluation.evaluate(expression, letters(by, length, column), table[..length])
         :coefficient_of(_) => coefficients[length]
       }
 
+      prove value_or_none(claimed) == claimed_value(rule, subject, column)
       cell = Cell { column }
       counted = table[length].count(cell)
       if claimed?.to_integer()?.to_int() != counted {
@@ -57,6 +174,9 @@ fn first_mismatch(rule: Rule, by: Refinement, table: Table, first: Size) -> Mism
 
 // The values of n and, for a refined formula, k.
 fn letters(by: Refinement, length: Size, column: Size) -> List<Integer> {
+  claim evaluation.values_of(result)
+    == if by is :length { [length][..] } else { [length, column][..] }
+
   n = Integer.from_int(length)
   if by is :length { [n] } else { [n, Integer.from_int(column)] }
 }

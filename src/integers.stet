@@ -31,10 +31,17 @@ proof fn small_power(base: Int, exponent: Int) {
   if exponent > 1 { small_power(base, exponent - 1) }
 }
 
+proof fn flag_gives_sign(number: Integer) {
+  claim number.negative == (number.value() < 0)
+
+  number.magnitude.equals_by_value(big.Nat { limbs: [] })
+}
+
 pub fn factorial(whole: Integer) -> Integer? {
   claim (result is none) == (whole.value() < 0)
   claim if result is some(product) { product.value() == ratios.factorial(whole.value()) }
 
+  proof flag_gives_sign(whole)
   if whole.negative { none } else { falling_product(whole, whole) }
 }
 
@@ -59,6 +66,8 @@ pub fn binomial(total: Integer, chosen: Integer) -> Integer {
   claim ratios.whole(result.value()) == ratios.binomial(total.value(), chosen.value())
 
   others = total.sub(chosen)
+  proof flag_gives_sign(chosen)
+  proof flag_gives_sign(others)
   if chosen.negative or others.negative { return Integer.from_int(0) }
   fewer = if chosen.compare(others) <= 0 { chosen } else { others }
   ways = exact_quotient(falling_product(total, fewer), falling_product(fewer, fewer))

@@ -19,6 +19,19 @@ proof fn inversions_with_last(entries: [Int], last: Int) {
   )
 }
 
+pub proof fn statistics_are_bounded(entries: [Int]) {
+  claim descents(entries) <= max(entries.size - 1, 0)
+  claim 2 * inversions(entries) <= entries.size * (entries.size - 1)
+  decreases entries.size
+
+  if entries.last() is some(last) {
+    start = entries[..entries.size - 1]
+    statistics_are_bounded(start)
+    inversions_with_last(start, last)
+    prove entries == start + [last]
+  }
+}
+
 proof fn count_inserted(items: [Int], site: Int, item: Int, test: fn(Int) -> Bool) {
   require 0 <= site <= items.size
   claim inserted(items, site, item).count(test) == items.count(test) + Int(test(item))
