@@ -150,7 +150,6 @@ fn first_mismatch(
     invariant every done in first..length { holds_at(rule, set, by, done) }
 
     spec subject = Subject { set, by, length }
-    prove evaluation.leads_up_to(table[..length], subject)
     for column in 0..last_column(by, length) + 1 {
       invariant every done in 0..column { is_right(rule, subject, Cell { column: done }) }
 

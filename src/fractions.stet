@@ -47,7 +47,6 @@ fn reduced(take numerator: Integer, take denominator: Integer) -> Fraction {
 pub fn Fraction.is_zero(self) -> Bool {
   claim result == (@value() == whole(0))
 
-  proof ratios.of_whole(@numerator.value(), @denominator.value(), 0)
   @numerator.is_zero()
 }
 
@@ -119,10 +118,7 @@ fn Fraction.reciprocal(self) -> Fraction? {
 pub fn Fraction.pow(self, exponent: Integer) -> Fraction? {
   claim value_or_none(result) == @value().to_the(exponent.value())
 
-  if exponent.compare(Integer.from_int(0)) < 0 {
-    proof ratios.of_negative_power(@value(), exponent.value())
-    return (try @reciprocal()).pow(exponent.neg())
-  }
+  if exponent.compare(Integer.from_int(0)) < 0 { return (try @reciprocal()).pow(exponent.neg()) }
 
   proof ratios.of_power(@numerator.value(), @denominator.value(), exponent.value())
   Fraction {

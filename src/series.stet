@@ -78,8 +78,6 @@ fn cross(left: [Fraction], right: [Fraction]) -> Fraction {
     invariant total.value() == crossed(values(left)[..i], values(right)[right.size - i..])
 
     other = right[right.size - 1 - i]
-    prove crossed(values(left)[..i + 1], values(right)[right.size - i - 1..])
-      == total.value().plus(factor.value().times(other.value()))
     prove if factor.value() == whole(0) or other.value() == whole(0) {
       total.value().plus(factor.value().times(other.value())) == total.value()
     } by {
@@ -95,11 +93,6 @@ fn cross(left: [Fraction], right: [Fraction]) -> Fraction {
 fn multiply(left: [Fraction], right: [Fraction]) -> List<Fraction> {
   proved require left.size == right.size
   claim values(result) == multiplied(values(left), values(right))
-
-  prove every i in 0..left.size {
-    values(left[..i + 1]) == values(left)[..i + 1]
-      and values(right[..i + 1]) == values(right)[..i + 1]
-  }
 
   List.filled_by(left.size, i => cross(left[..i + 1], right[..i + 1]))
 }

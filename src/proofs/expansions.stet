@@ -4,10 +4,6 @@ part of expansions
 proof fn product_starts_alike(left: [Ratio], right: [Ratio], size: Int) {
   require 0 <= size <= left.size, left.size == right.size
   claim multiplied(left, right)[..size] == multiplied(left[..size], right[..size])
-
-  prove every i in 0..size {
-    left[..size][..i + 1] == left[..i + 1] and right[..size][..i + 1] == right[..i + 1]
-  }
 }
 
 proof fn power_starts_alike(base: [Ratio], exponent: Int, size: Int) {
@@ -19,7 +15,6 @@ proof fn power_starts_alike(base: [Ratio], exponent: Int, size: Int) {
     half = raised(base, exponent / 2)
     power_starts_alike(base, exponent / 2, size)
     product_starts_alike(half, half, size)
-    product_starts_alike(multiplied(half, half), base, size)
   }
 }
 
@@ -40,7 +35,6 @@ proof fn quotient_ignores_later_terms(dividend: [Ratio], divisor: [Ratio], size:
 
   if dividend.size > 0 {
     quotient_ignores_later_terms(dividend[..dividend.size - 1], divisor, size)
-    prove divisor[..size][1..dividend.size] == divisor[1..dividend.size]
   }
 }
 
@@ -69,7 +63,6 @@ proof fn expansion_starts_alike(series: Series, count: Int, size: Int) {
       :product(left, right) => {
         expansion_starts_alike(left, count, size)
         expansion_starts_alike(right, count, size)
-        product_starts_alike(expansion(left, count), expansion(right, count), size)
       }
       :power(base, exponent) => {
         expansion_starts_alike(base, count, size)

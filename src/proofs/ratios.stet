@@ -4,8 +4,6 @@ part of ratios
 pub proof fn of_whole(top: Int, bottom: Int, number: Int) {
   require bottom > 0
   claim (ratio(top, bottom) == whole(number)) == (top == number * bottom)
-
-  if top == number * bottom { has_one_form(top, bottom, number, 1) }
 }
 
 pub proof fn of_negation(a: Int, b: Int) {
@@ -20,8 +18,6 @@ pub proof fn of_sum(a: Int, b: Int, c: Int, d: Int) {
   claim ratio(a, b).plus(ratio(c, d)) == ratio(a * d + c * b, b * d)
 
   (x, y) = (ratio(a, b), ratio(c, d))
-  big.multiply_both_sides(y.bottom * d, x.top * b, a * x.bottom)
-  big.multiply_both_sides(x.bottom * b, y.top * d, c * y.bottom)
   has_one_form(x.top * y.bottom + y.top * x.bottom, x.bottom * y.bottom, a * d + c * b, b * d)
 }
 
@@ -30,8 +26,6 @@ pub proof fn of_product(a: Int, b: Int, c: Int, d: Int) {
   claim ratio(a, b).times(ratio(c, d)) == ratio(a * c, b * d)
 
   (x, y) = (ratio(a, b), ratio(c, d))
-  big.multiply_both_sides(y.top * d, x.top * b, a * x.bottom)
-  big.multiply_both_sides(a * x.bottom, y.top * d, c * y.bottom)
   has_one_form(x.top * y.top, x.bottom * y.bottom, a * c, b * d)
 }
 
@@ -66,11 +60,4 @@ pub proof fn of_power(a: Int, b: Int, exponent: Int) {
     big.power(a, exponent),
     big.power(b, exponent),
   )
-}
-
-pub proof fn of_negative_power(base: Ratio, exponent: Int) {
-  claim if exponent < 0 {
-    base.to_the(exponent)
-      == if base.inverted() is some(inverse) { inverse.to_the(-exponent) } else { none }
-  }
 }

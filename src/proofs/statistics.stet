@@ -28,7 +28,6 @@ pub proof fn statistics_are_bounded(entries: [Int]) {
     start = entries[..entries.size - 1]
     statistics_are_bounded(start)
     inversions_with_last(start, last)
-    prove entries == start + [last]
   }
 }
 
