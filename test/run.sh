@@ -24,3 +24,13 @@ groups=$(grep -c '^Group' out)
 
 echo 'Av(1342) = 1 2 6 23 103 512 2740 15485 91245 555662 3475090 22214707' > draft.txt
 expect_last_line "1 claim: 0 failed, 0 with unchecked values" check draft.txt -n 12
+
+# Formulas whose values and coefficients run to hundreds of digits, and one with 3,000 terms.
+cat > draft.txt << END
+Av(132, 321) has a(n) = n!/(2*(n-2)!) + 1 for n >= 2
+Av(132, 321) has A(x) = sqrt(1-x/3)^2/(1-x/3)*(1/(1-x) + x^2/(1-x)^3) for n >= 0
+Av(21) by inversions has a(n,k) = a(n-1,k)
+Av(12) has a(n) = sum(i, 0, n, binom(n,i)^2)/binom(2*n,n)
+Av(12) has A(x) = $(seq -s + -f 'x^%g' 3000)
+END
+expect_last_line "5 claims: 0 failed, 0 with unchecked values" check draft.txt -n 200
