@@ -32,4 +32,4 @@
 - A sum's letter is in use only in its term, and not in its ends. An empty sum's term isn't worked out, so it can't make the value undefined. Every other part is, so `0*(1/0)` is undefined.
 - By descents or inversions, length 0 has just k = 0. `a(m,j)` is 0 for a j that no permutation reaches, but is undefined for a wrong m whatever j is.
 - A generating function is refused for breaking its rules even if its range is beyond `-n`.
-- Numbers and nesting have no limit. A value that's too large to hold, such as `2^10^30`, ends the run as a breakdown, and is never called undefined.
+- Numbers and nesting have no limit. A value that's too large to hold, such as `2^10^30`, ends the run as a breakdown, and is never called undefined. So does nesting that's tens of thousands deep.

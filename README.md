@@ -1,6 +1,6 @@
 # Forbidden Pattern Tables
 
-`avoid` counts the permutations that avoid given patterns, refines the counts by descents and inversions, and checks the tables and conjectured equalities in a draft.
+`avoid` counts the permutations that avoid given patterns, refines the counts by descents and inversions, and checks the tables, formulas and conjectured equalities in a draft.
 
 Build it with `stet release -o out/avoid`.
 
@@ -40,7 +40,42 @@ Any combination of reversal, complement and inverse can prove that plain counts 
 
 Only the rows that you write are checked. Commas separate counts, so leave them out of thousands. A value at a length beyond `-n` is reported as UNCHECKED.
 
-The exit code is 1 if a claim or a comparison fails, 3 if none fails but some values are unchecked, 2 for input that can't be read, and otherwise 0. A run that breaks down exits with 102 if memory ran out, or else 101, as does one that would have passed but couldn't write its output.
+## Formulas, recurrences and generating functions
+
+    Av(132) has a(n) = binom(2*n,n)/(n+1)
+    Av(123,2143) has a(n) = 3*a(n-1)-a(n-2) for n >= 3
+    Av(132) by descents has a(n,k) = binom(n,k)*binom(n,k+1)/n
+    Av(132) has A(x) = (1-sqrt(1-4*x))/(2*x)
+
+Each is checked from length 1 through `-n`. An ending `for n >= N` starts it at N instead, which may be 0. The findings look like these, and the last is for an N beyond `-n`:
+
+    agrees with the formula from length 1 through length 10, and isn't proved beyond it
+    FAILS at length 4 with 1 descent: claimed -27/2, counted 6
+    FAILS at length 1 with 0 descents: claimed an undefined value, counted 1
+    UNCHECKED from length 12, with no failure before it (needs --through 12)
+
+Expressions have whole numbers, parentheses and `+-*/^`, with the usual precedence: `-2^2` is -4, `2^3^2` is 512 and `8/4/2` is 1. A product needs its `*`. Exponents are integers, as in `2^-1`, and `0^0` is 1. Arithmetic is exact, in fractions of any size.
+
+A formula may also use:
+- `n`, and the factorial `m!`, which binds tightest. `!!` is refused.
+- `binom(m,j)`, which is 0 unless 0 <= j <= m.
+- `sum(i,FROM,TO,TERM)`, with both ends included, and 0 if empty. Its letter is any lower-case one that isn't in use there, so not `n` or `a`. Sums may nest.
+- `a(m)`, the true count at a length from 0 to n-1.
+
+By descents or inversions, but not by both, the formula is for `a(n,k)`. It's checked for each k from 0 to the most that any permutation of length n has. It may use `k`, and in place of `a(m)` the true count `a(m,j)`, which is 0 for a negative j.
+
+A value is undefined, and the claim fails there, if any part divides by zero, takes a negative number's factorial, gives `a` any other length, or has a non-integer as an exponent, a sum's end or an argument of `!`, `binom` or `a`.
+
+A generating function's coefficient of x^n is the claimed plain count. In place of a formula's extras it may use `x` and `sqrt`, but neither in an exponent. It's refused, whatever `-n` is, unless it keeps these rules:
+- What's under `sqrt` is a power series with constant term 1, as its root is.
+- The whole has no negative powers of x, though its parts may.
+- It doesn't divide by zero. **A divisor with no nonzero term through x^100 is taken for zero,** and so is such a base of a negative power.
+
+Terms that cancel across tens of thousands of powers, as in `x^-100000 - x^-100000`, are slow.
+
+## Exit codes
+
+The exit code is 1 if a claim or a comparison fails, 3 if none fails but some values or formulas are unchecked, 2 for input that can't be read, and otherwise 0. A run that breaks down exits with 102 if memory ran out, or else 101, as does one that would have passed but couldn't write its output.
 
 ## What's proved, and what's tested
 
@@ -51,20 +86,25 @@ Proved, for every set of patterns and every length:
 - When a symmetry is given as a proof, it carries one set's avoiders exactly to the other's, it keeps the statistic of every permutation, and the two tables are equal at every length.
 - A failed equality or value is set against the true count, and all that's claimed for a smaller length is true.
 - An equality passes exactly when it's true through `-n`. Claimed values pass exactly when they're all true and within `-n`, and fail exactly when one within `-n` is false. Otherwise they're unchecked.
-- Counting never goes more than a sixteenth past the length at which an equality or a value fails.
+- A formula is said to agree exactly when it starts within `-n`, and its exact value is the true count at every length from there through `-n`, for every k. No avoider has a k beyond those that are checked.
+- A false or undefined formula is shown at the smallest length in its range where it fails, and the smallest k there, with its exact value and the true count.
+- The same holds for a generating function, once it's been turned into a power series. That series' coefficients follow the usual recurrences exactly, and don't depend on `-n`. Turning it into one is only tested.
+- Counting never goes more than a sixteenth past the length at which an equality, a value or a formula fails.
 - `group` lists each set as often as it was given. A group's table is the true one of each of its sets, no two groups match, and where two are said to first differ, they do.
 
 Where the proofs stop:
-- They start from the sets and rows that were read, and end at the tables and verdicts, before those are put into words.
+- They start from the sets, rows, expressions and series that were read, and end at the tables and verdicts, before those are put into words.
 - They're about runs that finish, and put no limit on time or memory.
-- They're stated in these definitions, which are worth reading: `true_count` in src/counts.stet, `has_pattern` in src/occurrences.stet, `descents` and `inversions` in src/permutations.stet, and `Symmetry.image` in src/symmetries.stet. The list of a length's permutations is proved to have each just once.
+- They're stated in these definitions, which are worth reading: `true_count` in src/counts.stet, `has_pattern` in src/occurrences.stet, `descents` and `inversions` in src/permutations.stet, and `Symmetry.image` in src/symmetries.stet. For formulas they're `meaning` in src/meanings.stet, `expansion` in src/expansions.stet, `is_covered` in src/formulas.stet and the arithmetic in src/ratios.stet. The list of a length's permutations is proved to have each just once.
 
 Only tested:
 - Reading sets, drafts and options, and passing them to the proved functions.
+- Turning a generating function into a power series, which includes its negative powers and whether it's refused. That happens as the draft is read, by code that isn't given `-n`.
+- That the recurrences for a series' powers, quotients and roots give those, and that fractions are printed in lowest terms.
 - The printed text, including the words for each symmetry, and the exit codes. Each command's output is compared with a brute-force model on short permutations.
 - That a symmetry is found whenever one applies. If one were missed, an equality would only be reported through the computed length.
 - The order of the groups, that each later one is compared with an earlier one, and which that is.
 
 As a check on the definitions, the counts are also compared with that model through length 7 or 8, along single branches to length 12, and with published counts.
 
-Checked at run time: counts are 64-bit, and an overflow stops the program.
+Checked at run time: counts are 64-bit, and an overflow stops the program. So would a remainder in reducing a fraction or working out `binom`.
