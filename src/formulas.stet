@@ -10,7 +10,7 @@ import ./patterns { PatternSet }
 import ./permutations
 import ./ratios { Ratio, whole }
 import ./series { Series }
-import ./tables { Table }
+import ./tables
 
 // It's claimed for every length from `start`, which may be one that no Int can hold.
 pub data Formula { rule: Rule, start: Integer } where not start.negative
@@ -46,7 +46,7 @@ pub spec fn count_in(subject: Subject, cell: Cell) -> Int {
   true_count(subject.set.patterns, Place { length: subject.length, by: subject.by, cell })
 }
 
-// So no avoider is in a cell that a formula escapes being checked in.
+// Every avoider is in a cell that the formula is checked in.
 pub proof fn covers_every_avoider(subject: Subject, cell: Cell) {
   require subject.by is not :both, subject.length >= 0, not is_covered(subject, cell)
   claim count_in(subject, cell) == 0
