@@ -1,9 +1,7 @@
 # Notes
 
 ## Open questions
-- In a generating function, what's the divisor of a negative power? It's taken to be the base, so `x^-101` is allowed, though `1/x^101` is refused for having no term through x^100.
-- May a generating function use `!`, `binom` or `sum` on constants, as in `x^3/3!`? It may not, since those are listed only for formulas.
-- Is `a` "already in use" as a sum's letter? It is, even in a formula that never calls it. `x` is free in a formula, and so is `k` in one for plain counts.
+- Which link does a false chain show, when a later link fails at a smaller length than an earlier one? The ticket on chains asks for the first from the left. But a chain is one claim, and rule 5 and SPEC.md show a claim at the smallest length where it fails, so that rule is kept. `Av(1324) = Av(1234) = Av(1342)` shows its second link, at length 6, and not its first, at 7. Of the links that fail at the smallest length, the leftmost is shown.
 
 ## Rules that must always hold
 1. A count is the number of permutations that avoid every one of my patterns. None is missed, counted twice, or put under the wrong descents or inversions.
@@ -15,6 +13,8 @@
 7. A formula is said to agree only at lengths where its exact value was worked out and equals the true count. Nothing is rounded, wrapped or skipped.
 8. A false or undefined formula is shown at the smallest length in its range where it fails.
 9. Changing `-n` never changes a generating function's coefficient, or whether it's refused.
+10. A chain passes exactly when each of its links would pass on a line of its own.
+11. Chains change no word of the answer to an equality of two sets.
 
 ## Other rules that a user would notice
 - A proof by symmetry first drops any pattern that contains another of its set, so Av(123, 1234) = Av(321) is reported as proved.
@@ -24,12 +24,16 @@
 - A draft's line, and so a comment, ends at LF, CR LF, a bare CR, or Unicode's next line, line separator or paragraph separator.
 - A mistake anywhere in a draft, or a draft with no claims, is refused before anything is counted.
 - Each finding or table is written as soon as it's ready, even to a file or a pipe, so stopping a long run loses none of the earlier ones.
-- An equality that a symmetry proves isn't counted at all.
+- An equality, or a chain's link, that a symmetry proves isn't counted at all.
+- In a chain of three or more sets, even `by length` is refused before the last set. With two sets it's allowed after the first, and changes nothing.
 - Two sets whose avoiders both run out are still said to agree only through the computed length.
 - Groups are in the order of their first sets. Each later group says where it first differs from the earlier one that it matches longest.
 - A sign may come before any operand, as in `2*-3` or `+1`.
 - `n! !` is refused as a double factorial, and `(n!)!` is allowed.
 - A sum's letter is in use only in its term, and not in its ends. An empty sum's term isn't worked out, so it can't make the value undefined. Every other part is, so `0*(1/0)` is undefined.
+- `a` can't be a sum's letter, even in a formula that never calls it. `x` can, and so can `k` in a formula for plain counts.
 - By descents or inversions, length 0 has just k = 0. `a(m,j)` is 0 for a j that no permutation reaches, but is undefined for a wrong m whatever j is.
+- A generating function may not use `!`, `binom` or `sum`, even on constants, as in `x^3/3!`.
+- The divisor of a negative power is its base, so `x^-101` is allowed, though `1/x^101` is refused.
 - A generating function is refused for breaking its rules even if its range is beyond `-n`.
 - Numbers and nesting have no limit. A value that's too large to hold, such as `2^10^30`, ends the run as a breakdown, and is never called undefined. So does nesting that's tens of thousands deep.
