@@ -1,12 +1,17 @@
-// Decides a conjecture that two sets have the same table.
+// Decides a conjecture that two or more sets have the same table.
 import ./counts { Cell, Place, Refinement, agree_at, true_count }
 import ./patterns { PatternSet }
 import ./symmetries { Symmetry }
 import ./tables { Breakdown, Table, tabulate }
 
+// Sets that are claimed to be equal. Link number i is between set i and the next.
+pub type Chain = List<PatternSet> where it.size >= 2
+
 pub data Difference { length: Size, cell: Cell, left: Int, right: Int }
 
-pub type Verdict = proved(Symmetry) | agrees_through(Size) | differs(Difference)
+pub data FalseLink { link: Size, difference: Difference }
+
+pub type Verdict = proved(List<Symmetry>) | agrees_through(Size) | differs(FalseLink)
 
 pub spec fn are_alike(left: Breakdown, right: Breakdown) -> Bool {
   every cell: Cell { left.count(cell) == right.count(cell) }
@@ -50,38 +55,78 @@ pub spec fn first_differ(
     and every length in 0..found.length { agree_at(left.patterns, right.patterns, by, length) }
 }
 
+// Each of the first `links` links is true at this length.
+pub spec fn links_agree_at(sets: [PatternSet], links: Int, by: Refinement, length: Int) -> Bool {
+  every link in 0..min(links, sets.size - 1) {
+    agree_at(sets[link].patterns, sets[link + 1].patterns, by, length)
+  }
+}
+
+pub spec fn chain_agrees_at(sets: [PatternSet], by: Refinement, length: Int) -> Bool {
+  links_agree_at(sets, sets.size - 1, by, length)
+}
+
+// The link does fail there. No link fails at a smaller length, and none to its left at that one.
+pub spec fn is_first_failure(sets: [PatternSet], by: Refinement, found: FalseLink) -> Bool {
+  found.link < sets.size - 1
+    and first_differ(sets[found.link], sets[found.link + 1], by, found.difference)
+    and links_agree_at(sets, found.link, by, found.difference.length)
+    and every length in 0..found.difference.length { chain_agrees_at(sets, by, length) }
+}
+
 // Counts to greater and greater lengths, so that an early difference is found quickly however
-// large `through` is.
-pub fn compare(left: PatternSet, right: PatternSet, by: Refinement, through: Size) -> Verdict {
-  // Agreement at every length is reported only with a symmetry that proves it.
-  claim if result is :proved(symmetry) { symmetry.proves(left, right, by) }
+// large `through` is. The links advance together, so a true one can't hold up a false one.
+pub fn compare(sets: Chain, by: Refinement, through: Size) -> Verdict {
+  // Agreement at every length is reported only with a symmetry that proves each link.
+  claim if result is :proved(found) {
+    found.size == sets.size - 1
+      and every link in 0..found.size { found[link].proves(sets[link], sets[link + 1], by) }
+  }
 
   // Any other agreement is reported only through the length that was computed.
   claim if result is :agrees_through(n) {
-    n == through and every length in 0..=n { agree_at(left.patterns, right.patterns, by, length) }
+    n == through and every length in 0..=n { chain_agrees_at(sets, by, length) }
   }
 
   // A difference is real, and there's none at a smaller length.
   claim if result is :differs(found) {
-    found.length <= through and first_differ(left, right, by, found)
+    found.difference.length <= through and is_first_failure(sets, by, found)
   }
 
   // She never waits for a count that goes more than a sixteenth past a difference.
   claim before tabulate(_, _, counted) {
-    every n in 0..counted {
-      counted <= n + n / 16 or agree_at(left.patterns, right.patterns, by, n)
-    }
+    every n in 0..counted { counted <= n + n / 16 or chain_agrees_at(sets, by, n) }
   }
 
-  if symmetries.find_proof(left, right, by) is some(symmetry) { return :proved(symmetry) }
+  proofs =
+    List.filled_by(sets.size - 1, link => symmetries.find_proof(sets[link], sets[link + 1], by))
+  if not proofs.has(none) { return :proved(proofs.filter_map(symmetry => symmetry)) }
 
   var length: Size = 0
   loop {
-    difference = first_difference(tabulate(left, by, length), tabulate(right, by, length))
-    if difference is some(found) { return :differs(found) }
+    if first_failure(sets, proofs, by, length) is some(found) { return :differs(found) }
     if length == through { return :agrees_through(length) }
     length = tables.step_toward(length, through)
   }
+}
+
+// Of the links that fail at the smallest length, the leftmost. Those with a proof aren't counted.
+fn first_failure(sets: Chain, proofs: [Symmetry?], by: Refinement, through: Size) -> FalseLink? {
+  // A link's right table is also the next one's left, even with proved links between them.
+  var first: FalseLink? = none, carried: Table? = none
+  for link, symmetry in proofs {
+    if symmetry is not none { continue }
+    left = carried.take() else tabulate(sets[link], by, through)
+    right = tabulate(sets[link + 1], by, through)
+    compared = first_difference(left, right)
+    carried = right
+
+    difference = compared else continue
+    if first is some(earlier) and earlier.difference.length <= difference.length { continue }
+    first = FalseLink { link, difference }
+  }
+
+  first
 }
 
 pub fn first_difference(left: Table, right: Table) -> Difference? {

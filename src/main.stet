@@ -2,8 +2,8 @@
 import cli
 import io
 import system
-import ./comparison
-import ./counts { Refinement, agree_at }
+import ./comparison { Chain, chain_agrees_at }
+import ./counts { Refinement }
 import ./draft { Claim }
 import ./formulas { Formula }
 import ./groups
@@ -14,9 +14,9 @@ import ./values
 
 // Counts the permutations that avoid sets of patterns. Write a set as 132,4321 or "Av(132, 4321)".
 type Command =
-  | table(sets: Sets, Options)                 // print each set's counts
-  | group(sets: Sets, Options)                 // group the sets whose counts match
-  | compare(left: Text, right: Text, Options)  // find the first length at which two sets differ
+  | table(sets: Sets, Options)             // print each set's counts
+  | group(sets: Sets, Options)             // group the sets whose counts match
+  | compare(sets: TwoOrMoreSets, Options)  // find the first length at which two or more sets differ
   // check the claims in a file, or in - for standard input
   | check(draft: cli.FileOrDash, CheckOptions)
 
@@ -33,6 +33,7 @@ const default_length = 10
 
 type Length = Int where 1 <= it <= 1 << 56  // Any Size but 0.
 type Sets = List<Text> where it.size > 0
+type TwoOrMoreSets = List<Text> where it.size >= 2, "needs two or more sets"
 
 Command is cli.Cli
 Options is cli.Cli { through as "-n --through N", by as "--by" }
@@ -68,25 +69,22 @@ fn print_groups(sets: [PatternSet], options: Options) -> Outcome {
   :passed
 }
 
-fn judge_equality(left: PatternSet, right: PatternSet, options: Options) -> (Outcome, Text) {
+fn judge_equality(sets: Chain, options: Options) -> (Outcome, Text) {
   // An equality passes exactly when it's true through the length that was asked for.
   claim if result.0 is :passed {
-    every length in 0..=options.through {
-      agree_at(left.patterns, right.patterns, options.by, length)
-    }
+    every length in 0..=options.through { chain_agrees_at(sets, options.by, length) }
   } else {
-    result.0 is :failed and any length in 0..=options.through {
-      not agree_at(left.patterns, right.patterns, options.by, length)
-    }
+    result.0 is :failed
+      and any length in 0..=options.through { not chain_agrees_at(sets, options.by, length) }
   }
 
-  verdict = comparison.compare(left, right, options.by, options.through)
+  verdict = comparison.compare(sets, options.by, options.through)
   outcome: Outcome = match verdict {
     :proved(_) | :agrees_through(_) => :passed
     :differs(_) => :failed
   }
 
-  (outcome, report.equality_text(left, right, options.by, verdict))
+  (outcome, report.equality_text(sets, options.by, verdict))
 }
 
 fn judge_values(set: PatternSet, rows: [values.ClaimedRow], options: Options) -> (Outcome, Text) {
@@ -130,8 +128,8 @@ fn judge_formula(set: PatternSet, formula: Formula, options: Options) -> (Outcom
   (outcome, report.formula_text(set, options.by, formula, verdict))
 }
 
-fn print_comparison(left: PatternSet, right: PatternSet, options: Options) -> Outcome {
-  (outcome, finding) = judge_equality(left, right, options)
+fn print_comparison(sets: Chain, options: Options) -> Outcome {
+  (outcome, finding) = judge_equality(sets, options)
   print_now(finding)
   outcome
 }
@@ -141,7 +139,7 @@ fn print_checks(claims: [Claim], through: Length) -> Outcome {
   for claimed in claims {
     options = Options { through, by: claimed.by }
     (outcome, finding) = match claimed.equals {
-      :other_set(other) => judge_equality(claimed.set, other, options)
+      :other_set(other) => judge_equality([claimed.set, other], options)
       :rows(rows) => judge_values(claimed.set, rows, options)
       :formula(formula) => judge_formula(claimed.set, formula, options)
     }
@@ -160,8 +158,7 @@ fn run(command: Command) -> Outcome {
   match command {
     :table(sets, options) => print_tables(parse_sets(sets), options)
     :group(sets, options) => print_groups(parse_sets(sets), options)
-    :compare(left, right, options) =>
-      print_comparison(patterns.parse_set(left), patterns.parse_set(right), options)
+    :compare(sets, options) => print_comparison(parse_sets(sets), options)
     :check(file, options) => {
       // Bytes that aren't UTF-8 do no harm in a comment, and the parser refuses them anywhere else.
       text = io.reader_or_stdin(file.path()).read_all().utf8_lossy()

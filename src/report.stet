@@ -1,6 +1,6 @@
 // The wording and layout of all that the commands print.
 import unicode
-import ./comparison { Difference }
+import ./comparison { Chain, Difference, FalseLink }
 import ./counts { Cell, Refinement }
 import ./formulas { Formula }
 import ./groups { Group }
@@ -70,19 +70,23 @@ fn difference_text(found: Difference, refinement: Refinement) -> Text {
   "{place_text(found.length, refinement, found.cell)}: {found.left} against {found.right}"
 }
 
-pub fn equality_text(
-  left: PatternSet,
-  right: PatternSet,
-  refinement: Refinement,
-  verdict: comparison.Verdict,
-) -> Text {
+// With only two sets, it goes without saying whose counts they are.
+fn false_link_text(sets: Chain, found: FalseLink, refinement: Refinement) -> Text {
+  FalseLink { link, difference } = found
+  if sets.size == 2 { return difference_text(difference, refinement) }
+  place = place_text(difference.length, refinement, difference.cell)
+  "{place}: {difference.left} for {sets[link]} against {difference.right} for {sets[link + 1]}"
+}
+
+pub fn equality_text(sets: Chain, refinement: Refinement, verdict: comparison.Verdict) -> Text {
   finding: Text = match verdict {
-    :proved(symmetry) => "holds at every length, {proof_text(symmetry)}"
+    :proved(proofs) =>
+      "holds at every length, {proofs.map(symmetry => proof_text(symmetry)).join("; ")}"
     :agrees_through(length) => "agrees through length {length}, and isn't proved beyond it"
-    :differs(found) => "FAILS at {difference_text(found, refinement)}"
+    :differs(found) => "FAILS at {false_link_text(sets, found, refinement)}"
   }
 
-  "{left} = {right}{qualifier(refinement)}: {finding}"
+  "{sets.map(set => "{set}").join(" = ")}{qualifier(refinement)}: {finding}"
 }
 
 pub fn values_text(
