@@ -9,7 +9,7 @@ import ./patterns { PatternSet }
 import ./values { ClaimedRow, Numeral }
 
 pub data Claim { line_number: Int, set: PatternSet, by: Refinement, equals: Expected }
-pub type Expected = other_set(PatternSet) | rows(List<ClaimedRow>) | formula(Formula)
+pub type Expected = other_sets(List<PatternSet>) | rows(List<ClaimedRow>) | formula(Formula)
 
 pub data BadDraft { reason: Text }
 data BadLine { reason: Text }
@@ -77,6 +77,8 @@ fn parse_equation(line: Line) -> Claim {
     return Claim { line_number: line.number, set, by, equals: :formula(formula) }
   }
 
+  if right.has('=') { return parse_chain(line) }
+
   (set, left_by) = parse_subject(left)
   if left_by is not :length {
     fail BadLine { reason: "\"by\" goes after the second set, or in a heading that ends with :" }
@@ -84,12 +86,34 @@ fn parse_equation(line: Line) -> Claim {
 
   if right.trim().starts_with("Av") {
     (other, by) = parse_subject(right)
-    return Claim { line_number: line.number, set, by, equals: :other_set(other) }
+    return Claim { line_number: line.number, set, by, equals: :other_sets([other]) }
   }
 
   (totals, _) = parse_values(right)
   rows = List.filled_by(totals.size, i => ClaimedRow { length: i + 1, values: [totals[i]] })
   Claim { line_number: line.number, set, by: :length, equals: :rows(rows) }
+}
+
+// Reads three or more sets, as in "Av(132) = Av(213) = Av(231) by descents".
+fn parse_chain(line: Line) -> Claim {
+  parts = line.text.split('=').map(part => part.trim())
+  var sets = List<PatternSet>(), by = Refinement.length
+  for index, part in parts {
+    if part.is_empty() { fail BadLine { reason: "a set is missing" } }
+    if not part.starts_with("Av") {
+      fail BadLine { reason: "a chain can have only sets, such as Av(132, 4321)" }
+    }
+
+    (set, written_by) = parse_subject(part)
+    if index < parts.size - 1 and not part.ends_with(")") {
+      fail BadLine { reason: "\"by\" goes after a chain's last set" }
+    }
+
+    sets.push(set)
+    by = written_by
+  }
+
+  Claim { line_number: line.number, set: sets[0], by, equals: :other_sets(sets[1..]) }
 }
 
 // Splits "Av(132) by descents has a(n,k)" around the word "has".

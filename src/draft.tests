@@ -18,6 +18,8 @@ const formula_sample = """
   Av(132) has A(x) = (1-sqrt(1-4*x))/(2*x)^1 for n >= 0
   """
 
+const chain_sample = "Av(132)=Av(21, 1) = Av() = Av(132) by descents"
+
 fn about_132(line_number: Int, by: Refinement, equals: Expected) -> Claim {
   Claim { line_number, set: PatternSet { patterns: [[1, 3, 2]] }, by, equals }
 }
@@ -29,7 +31,7 @@ test "each form of claim is read, also from a file that was saved on Windows" {
       ClaimedRow { length: 1, values: ["1"] },
       ClaimedRow { length: 2, values: ["2"] },
     ])),
-    about_132(4, :inversions, :other_set(PatternSet { patterns: [[2, 1, 3], [1]] })),
+    about_132(4, :inversions, :other_sets([PatternSet { patterns: [[2, 1, 3], [1]] }])),
     about_132(5, :descents, :rows([
       ClaimedRow { length: 3, values: ["1", "3", "1"] },
       ClaimedRow { length: 2, values: ["1"], is_partial: true },
@@ -37,6 +39,11 @@ test "each form of claim is read, also from a file that was saved on Windows" {
     about_132(9, :both, :rows([ClaimedRow { length: 3, row: 1, values: ["0", "1", "2"] }])),
     about_132(11, :length, :rows([ClaimedRow { length: 0, values: ["1"] }])),
   ]
+}
+
+test "a chain's sets are read in order, and its \"by\" covers them all" {
+  others = ["21,1", "Av()", "132"].map(set => patterns.parse_set(set))
+  expect parse(chain_sample) == [about_132(1, :descents, :other_sets(others))]
 }
 
 table Ending          | chars: Str {
@@ -115,6 +122,36 @@ test "a formula is refused with what's wrong and where" {
   expect refusal("Av(1) = 0\n{text}") == "line 2: {reason}"
 }
 
+test "a chain is refused with what's wrong" {
+  misplaced_by = `"by" goes after a chain's last set`
+  not_a_set = "a chain can have only sets, such as Av(132, 4321)"
+  bad_ending = `a set can be followed by "by descents", "by inversions" or "by both"`
+  (text, reason) = each(
+    ("Av(1) by descents = Av(1) = Av(1)", misplaced_by),
+    ("Av(1) = Av(1) by both = Av(1) by both", misplaced_by),
+    ("Av(1) by length = Av(1) = Av(1)", misplaced_by),
+    ("Av(1) = Av(1) by length = Av(1)", misplaced_by),
+    ("= Av(1) = Av(1)", "a set is missing"),
+    ("Av(1) == Av(1)", "a set is missing"),
+    ("Av(1) = Av(1) = by descents", not_a_set),
+    ("Av(1) = 0, 0 = Av(1)", not_a_set),
+    ("Av(1) = Av(1) = binom(n, 2)", not_a_set),
+    ("Av(1) = Av(1) has a(n) = 0", bad_ending),
+    ("Av(1) = Av(1) Av(12) = Av(1)", bad_ending),
+    ("Av(1) = Av(1) = Av(1):\n1: 0", bad_ending),
+    ("Av(1) has a(n) = 0 = Av(1)", `expected an operator, such as *, before "= Av(1)"`),
+    ("Av(1) = Av(1) = Av(13)", `"13" isn't a permutation of 1 to 2`),
+  )
+
+  expect refusal("Av(1) = 0\n{text}") == "line 2: {reason}"
+}
+
+test "with two sets, only \"by length\" may follow the first" {
+  expect parse("Av(1) by length = Av(12) by both") == parse("Av(1) = Av(12) by both")
+  expect refusal("Av(1) by both = Av(12)")
+    == `line 1: "by" goes after the second set, or in a heading that ends with :`
+}
+
 test "no part of a formula's line is ignored" {
   text = each(
     "has a(n) = 1 for n > 1",
@@ -138,12 +175,12 @@ test "spaces in a formula's line are optional" {
 }
 
 test "words that would change a claim's meaning aren't ignored" {
-  text = each("Av(1) = Av(1) = Av(12)", "Av(1) = Av(1) by peaks", "Av(1) by descents = Av(1)")
+  text = each("Av(1) = Av(1) Av(12)", "Av(1) = Av(1) by peaks", "Av(1) by descents = Av(1)")
   expect parse(text) fails BadDraft { .. }
 }
 
 test "a damaged draft is read or refused, without a panic" (position: u16, new_byte: u8?) {
-  var input = copy each(sample, formula_sample).bytes
+  var input = copy each(sample, formula_sample, chain_sample).bytes
   index = Int(position) % input.size
   if new_byte is some(byte) { input[index] = byte } else { input.truncate(index) }
   _ = refusal(input.utf8_lossy())

@@ -139,7 +139,7 @@ fn print_checks(claims: [Claim], through: Length) -> Outcome {
   for claimed in claims {
     options = Options { through, by: claimed.by }
     (outcome, finding) = match claimed.equals {
-      :other_set(other) => judge_equality([claimed.set, other], options)
+      :other_sets(others) => judge_equality([claimed.set] + others, options)
       :rows(rows) => judge_values(claimed.set, rows, options)
       :formula(formula) => judge_formula(claimed.set, formula, options)
     }
