@@ -507,6 +507,40 @@ test "two patterns of length 3 part where the model's do" with scenarios {
   expect_model_parting(sets[each(0, 1, 3)], sets[each(0..6)], each(Refinement.all), 4)
 }
 
+fn finding_in(printed: Str) -> Text { (printed.cut(':').1 else panic("a finding")).trim() }
+
+// What's expected of a chain, from its links' own findings and the model's first failure.
+fn chain_finding(sets: [PatternSet], by: Refinement, through: Int, alone: [Text]) -> Text {
+  if model.first_false_link(sets, by, through) is some((length, link)) {
+    expect alone[link].starts_with("FAILS at length {length}")
+    return alone[link].replace(" against", " for {sets[link]} against") + " for {sets[link + 1]}"
+  }
+
+  proofs = alone.filter_map(finding => finding.strip_prefix("holds at every length, "))
+  if proofs.size == alone.size { return "holds at every length, {proofs.join("; ")}" }
+  "agrees through length {through}, and isn't proved beyond it"
+}
+
+test "a random chain is judged as its links are" (seed: u64, by: Refinement) with scenarios {
+  (sets, through) = (model.random_chain(seed), 3 + Int(seed % 3))
+  options = "--by {by.name} -n {through}"
+  scenarios.run(main, autostart: false, () => {
+    links = List.filled_by(
+      sets.size - 1,
+      i => run_command("compare '{sets[i]}' '{sets[i + 1]}' {options}"),
+    )
+    alone = links.map(ended => finding_in(ended.stdout))
+    compared = run_command("compare {sets.map(set => "'{set}'").join(" ")} {options}")
+    expect compared.exit_code == if links.all(ended => ended.exit_code == 0) { 0 } else { 1 }
+    expect finding_in(compared.stdout) == chain_finding(sets, by, through, alone)
+
+    checked =
+      run_command("check - -n {through}", "{sets.map(set => "{set}").join(" = ")} by {by.name}")
+    expect checked.exit_code == compared.exit_code
+    expect checked.stdout.starts_with("line 1: {compared.stdout}1 claim: ")
+  })
+}
+
 // The longest rows come first, since a draft's may be in any order.
 fn draft_of(set: PatternSet, by: Refinement, rows: [model.Row]) -> Text {
   var text = "{set} by {by.name}:\n"

@@ -111,6 +111,37 @@ pub fn first_differing_length(a: PatternSet, b: PatternSet, by: Refinement, thro
   none
 }
 
+// The smallest length at which a chain is false, and the leftmost link that's false there.
+pub fn first_false_link(sets: [PatternSet], by: Refinement, through: Int) -> (Int, Int)? {
+  for length in 0..=through {
+    found = sets.map(set => distribution(set, by, length))
+    for link in 0..sets.size - 1 {
+      if found[link] != found[link + 1] { return (length, link) }
+    }
+  }
+
+  none
+}
+
+// Three to six sets. Many are images of the one before, or add a pattern to it, so that the links
+// are a mix of proved ones, true ones and ones that fail at different lengths.
+pub fn random_chain(seed: u64) -> List<PatternSet> {
+  var rng = random.new(seed), sets: List<PatternSet> = [random_set(seed)]
+  for link in 0..2 + rng.below(4) {
+    before = sets[link].patterns
+    patterns: List<Pattern> = match rng.below(4) {
+      0 => before.map(pattern => Pattern(complement(pattern)))
+      1 => before.map(pattern => Pattern(inverse(pattern)))
+      2 => before.map(pattern => Pattern(complement(pattern).reversed()))
+      else => before + random_set(u64(rng.below(1_000_000))).patterns[..1]
+    }
+
+    sets.push(PatternSet { patterns })
+  }
+
+  sets
+}
+
 // A row of a table. Only the joint table has more than one for a length, by descents.
 pub data Row { length: Int, descents: Int, counts: List<Int> }
 

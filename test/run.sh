@@ -34,3 +34,10 @@ Av(12) has a(n) = sum(i, 0, n, binom(n,i)^2)/binom(2*n,n)
 Av(12) has A(x) = $(seq -s + -f 'x^%g' 3000)
 END
 expect_last_line "5 claims: 0 failed, 0 with unchecked values" check draft.txt -n 200
+
+# A Wilf class, and a chain of 20,000 sets in which every other link has to be counted.
+cat > draft.txt << END
+Av(1234) = Av(1243) = Av(2143) = Av(3412) = Av(1432) = Av(4321)
+$(yes 'Av(123) = Av(321) = Av(132) = Av(231) =' | head -n 5000 | tr '\n' ' ') Av(213)
+END
+expect_last_line "2 claims: 0 failed, 0 with unchecked values" check draft.txt -n 8
