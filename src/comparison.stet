@@ -66,6 +66,15 @@ pub spec fn chain_agrees_at(sets: [PatternSet], by: Refinement, length: Int) -> 
   links_agree_at(sets, sets.size - 1, by, length)
 }
 
+// No two of a chain's sets, however far apart, differ at a length that it passed or that's before
+// the failure which it shows.
+pub proof fn any_two_agree(sets: Chain, by: Refinement, length: Int, from: Size, to: Size) {
+  require from <= to < sets.size and chain_agrees_at(sets, by, length)
+  claim agree_at(sets[from].patterns, sets[to].patterns, by, length)
+
+  if from < to { any_two_agree(sets, by, length, from, to - 1) }
+}
+
 // The link does fail there. No link fails at a smaller length, and none to its left at that one.
 pub spec fn is_first_failure(sets: [PatternSet], by: Refinement, found: FalseLink) -> Bool {
   found.link < sets.size - 1
@@ -112,9 +121,36 @@ pub fn compare(sets: Chain, by: Refinement, through: Size) -> Verdict {
 
 // Of the links that fail at the smallest length, the leftmost. Those with a proof aren't counted.
 fn first_failure(sets: Chain, proofs: [Symmetry?], by: Refinement, through: Size) -> FalseLink? {
+  proved require proofs.size == sets.size - 1
+  proved require every link in 0..proofs.size {
+    if proofs[link] is some(symmetry) { symmetry.proves(sets[link], sets[link + 1], by) }
+  }
+
+  claim if result is some(found) {
+    found.difference.length <= through and is_first_failure(sets, by, found)
+  } else {
+    every length in 0..=through { chain_agrees_at(sets, by, length) }
+  }
+
+  claim before tabulate(_, _, counted) { counted == through }
+
   // A link's right table is also the next one's left, even with proved links between them.
   var first: FalseLink? = none, carried: Table? = none
   for link, symmetry in proofs {
+    invariant if carried is some(table) {
+      table.size == through + 1 and tables.is_true_table(table, sets[link], by)
+    }
+
+    invariant if first is some(found) {
+      found.link < link
+        and found.difference.length <= through
+        and first_differ(sets[found.link], sets[found.link + 1], by, found.difference)
+        and links_agree_at(sets, found.link, by, found.difference.length)
+        and every length in 0..found.difference.length { links_agree_at(sets, link, by, length) }
+    } else {
+      every length in 0..=through { links_agree_at(sets, link, by, length) }
+    }
+
     if symmetry is not none { continue }
     left = carried.take() else tabulate(sets[link], by, through)
     right = tabulate(sets[link + 1], by, through)

@@ -3,7 +3,7 @@ import cli
 import io
 import system
 import ./comparison { Chain, chain_agrees_at }
-import ./counts { Refinement }
+import ./counts { Refinement, agree_at }
 import ./draft { Claim }
 import ./formulas { Formula }
 import ./groups
@@ -69,6 +69,12 @@ fn print_groups(sets: [PatternSet], options: Options) -> Outcome {
   :passed
 }
 
+spec fn is_true_equality(left: PatternSet, right: PatternSet, options: Options) -> Bool {
+  every length in 0..=options.through {
+    agree_at(left.patterns, right.patterns, options.by, length)
+  }
+}
+
 fn judge_equality(sets: Chain, options: Options) -> (Outcome, Text) {
   // An equality passes exactly when it's true through the length that was asked for.
   claim if result.0 is :passed {
@@ -76,6 +82,14 @@ fn judge_equality(sets: Chain, options: Options) -> (Outcome, Text) {
   } else {
     result.0 is :failed
       and any length in 0..=options.through { not chain_agrees_at(sets, options.by, length) }
+  }
+
+  // So a chain passes exactly when each of its links would pass on a line of its own.
+  claim (result.0 is :passed)
+    == every link in 0..sets.size - 1 { is_true_equality(sets[link], sets[link + 1], options) }
+
+  claim if sets is [left, right] {
+    (result.0 is :passed) == is_true_equality(left, right, options)
   }
 
   verdict = comparison.compare(sets, options.by, options.through)
