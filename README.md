@@ -7,7 +7,7 @@ Build it with `stet release -o out/avoid`.
     out/avoid table 132,4321 -n 8              # counts by length
     out/avoid table 132 --by descents          # or by inversions, or by both
     out/avoid group 1234 4321 1243 1324 1342   # which sets have matching counts
-    out/avoid compare 1234 1324                # the first length at which two sets differ
+    out/avoid compare 1234 1324                # the first length at which two or more sets differ
     out/avoid check examples/draft.txt -n 12   # every claim in a file
 
 A set is written `132,4321` or `"Av(132, 4321)"`, and `"Av()"` forbids nothing. A pattern of ten or more entries has dots between them, as in `10.1.2.3.4.5.6.7.8.9`. `group` and `compare` take `--by` too.
@@ -20,6 +20,14 @@ An equality gets one of three answers:
     Av(1342) = Av(2413): agrees through length 10, and isn't proved beyond it
     Av(1234) = Av(1324): FAILS at length 7: 2761 against 2762
 
+An equality may be a chain of any number of sets, as in `compare 132 231 213`. Each set and the next make a link, and the chain gets one finding:
+
+    Av(132) = Av(231) = Av(213): holds at every length, by reversal; by complement
+    Av(123) = Av(321) = Av(132): agrees through length 10, and isn't proved beyond it
+    Av(1234) = Av(4321) = Av(1324): FAILS at length 7: 2761 for Av(4321) against 2762 for Av(1324)
+
+It holds at every length if a symmetry proves each link. A false chain is shown at the smallest length where any link fails, with the leftmost link that fails there.
+
 Any combination of reversal, complement and inverse can prove that plain counts agree. For inversions, reversal and complement have to be used together or not at all. For descents the same holds, and the inverse can't be used.
 
 ## Writing a draft's claims
@@ -27,6 +35,7 @@ Any combination of reversal, complement and inverse can prove that plain counts 
     Av(132) = 1, 2, 5, 14            # plain counts, from length 1
     Av(1342) = Av(2413)              # an equality
     Av(132) = Av(213) by descents    # a refined equality
+    Av(1234) = Av(1243) = Av(2143)   # a chain, which is one claim
 
     Av(1324):                        # plain counts at chosen lengths
       10: 591950
@@ -37,6 +46,8 @@ Any combination of reversal, complement and inverse can prove that plain counts 
 
     Av(123) by both:                 # a length and a number of descents, then counts by inversions
       3, 1: 0 2 2
+
+A chain has only sets. Its `by` goes after the last one, and covers them all.
 
 Only the rows that you write are checked. Commas separate counts, so leave them out of thousands. A value at a length beyond `-n` is reported as UNCHECKED.
 
@@ -86,10 +97,12 @@ Proved, for every set of patterns and every length:
 - When a symmetry is given as a proof, it carries one set's avoiders exactly to the other's, it keeps the statistic of every permutation, and the two tables are equal at every length.
 - A failed equality or value is set against the true count, and all that's claimed for a smaller length is true.
 - An equality passes exactly when it's true through `-n`. Claimed values pass exactly when they're all true and within `-n`, and fail exactly when one within `-n` is false. Otherwise they're unchecked.
+- A chain passes exactly when each of its links would pass alone, and then any two of its sets agree through `-n`. It's said to hold at every length only with a proof for each link, in order.
+- A false chain is shown at the smallest length where any link fails, with the leftmost link that fails there and that link's true counts.
 - A formula is said to agree exactly when it starts within `-n`, and its exact value is the true count at every length from there through `-n`, for every k. No avoider has a k beyond those that are checked.
 - A false or undefined formula is shown at the smallest length in its range where it fails, and the smallest k there, with its exact value and the true count.
 - The same holds for a generating function, once it's been turned into a power series. That series' coefficients follow the usual recurrences exactly, and don't depend on `-n`. Turning it into one is only tested.
-- Counting never goes more than a sixteenth past the length at which an equality, a value or a formula fails.
+- Counting never goes more than a sixteenth past the length at which an equality, a chain, a value or a formula fails.
 - `group` lists each set as often as it was given. A group's table is the true one of each of its sets, no two groups match, and where two are said to first differ, they do.
 
 Where the proofs stop:
