@@ -14,9 +14,10 @@ import ./values
 
 // Counts the permutations that avoid sets of patterns. Write a set as 132,4321 or "Av(132, 4321)".
 type Command =
-  | table(sets: Sets, Options)             // print each set's counts
-  | group(sets: Sets, Options)             // group the sets whose counts match
-  | compare(sets: TwoOrMoreSets, Options)  // find the first length at which two or more sets differ
+  | table(sets: Sets, Options)  // print each set's counts
+  | group(sets: Sets, Options)  // group the sets whose counts match
+  // find the first length at which two or more sets differ
+  | compare(left: Text, right: Text, more: List<Text>, Options)
   // check the claims in a file, or in - for standard input
   | check(draft: cli.FileOrDash, CheckOptions)
 
@@ -33,7 +34,6 @@ const default_length = 10
 
 type Length = Int where 1 <= it <= 1 << 56  // Any Size but 0.
 type Sets = List<Text> where it.size > 0
-type TwoOrMoreSets = List<Text> where it.size >= 2, "needs two or more sets"
 
 Command is cli.Cli
 Options is cli.Cli { through as "-n --through N", by as "--by" }
@@ -172,7 +172,8 @@ fn run(command: Command) -> Outcome {
   match command {
     :table(sets, options) => print_tables(parse_sets(sets), options)
     :group(sets, options) => print_groups(parse_sets(sets), options)
-    :compare(sets, options) => print_comparison(parse_sets(sets), options)
+    :compare(left, right, more, options) =>
+      print_comparison(parse_sets([left, right] + more), options)
     :check(file, options) => {
       // Bytes that aren't UTF-8 do no harm in a comment, and the parser refuses them anywhere else.
       text = io.reader_or_stdin(file.path()).read_all().utf8_lossy()

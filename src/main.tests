@@ -104,7 +104,10 @@ test "a false chain is shown at the smallest length where it fails" with scenari
 }
 
 test "compare refuses one set" with scenarios {
-  expect_refusal("compare 132", "SETS: needs two or more sets (see --help)")
+  expect_refusal(
+    "compare 132",
+    "too few arguments for LEFT RIGHT [MORE...]: expected at least 2 (see --help)",
+  )
 }
 
 test "group says why each set is where it is" with scenarios {
