@@ -12,7 +12,7 @@ Build it with `stet release -o out/avoid`.
 
 A set is written `132,4321` or `"Av(132, 4321)"`, and `"Av()"` forbids nothing. A pattern of ten or more entries has dots between them, as in `10.1.2.3.4.5.6.7.8.9`. `group` and `compare` take `--by` too.
 
-`-n` is the greatest length to compute, and is 10 by default. Every avoider is counted one by one, so the time grows with the counts: the 1.2 billion of Av(1324) at length 14 take about 10 seconds on four cores. A long pattern can be slow at lengths of 40 or more, even with few avoiders. `compare` and `check` stop counting soon after a failure, however large `-n` is.
+`-n` is the greatest length to compute, and is 10 by default. Every avoider is counted one by one, so the time grows with the counts: the 1.2 billion of Av(1324) at length 14 take about 10 seconds on four cores. A long pattern can be slow at lengths of 40 or more, even with few avoiders. `compare` and `check` stop counting for a claim soon after it fails, however large `-n` is. `check` then goes on to the next claim.
 
 An equality gets one of three answers:
 
@@ -90,33 +90,40 @@ The exit code is 1 if a claim or a comparison fails, 3 if none fails but some va
 
 ## What's proved, and what's tested
 
-Proved, for every set of patterns and every length:
-- Each count in a table is the number of permutations of that length that avoid every pattern, and have that cell's descents or inversions. None is missed or counted twice.
+These are proved, for every set of patterns and every length.
+
+Tables and groups:
+- Each count is the number of permutations of that length that avoid every pattern, and have that cell's descents or inversions. None is missed or counted twice.
 - Every refined table adds up exactly to its plain count.
-- When two sets are said to agree through a length, that's the length that was asked for, and their true counts match in every cell up to it.
-- When a symmetry is given as a proof, it carries one set's avoiders exactly to the other's, it keeps the statistic of every permutation, and the two tables are equal at every length.
-- A failed equality or value is set against the true count, and all that's claimed for a smaller length is true.
-- An equality passes exactly when it's true through `-n`. Claimed values pass exactly when they're all true and within `-n`, and fail exactly when one within `-n` is false. Otherwise they're unchecked.
-- A chain passes exactly when each of its links would pass alone, and then any two of its sets agree through `-n`. It's said to hold at every length only with a proof for each link, in order.
-- A false chain is shown at the smallest length where any link fails, with the leftmost link that fails there and that link's true counts.
-- A formula is said to agree exactly when it starts within `-n`, and its exact value is the true count at every length from there through `-n`, for every k. No avoider has a k beyond those that are checked.
-- A false or undefined formula is shown at the smallest length in its range where it fails, and the smallest k there, with its exact value and the true count.
-- The same holds for a generating function, once it's been turned into a power series. That series' coefficients follow the usual recurrences exactly, and don't depend on `-n`. Turning it into one is only tested.
-- Counting never goes more than a sixteenth past the length at which an equality, a chain, a value or a formula fails.
-- `group` lists each set as often as it was given. A group's table is the true one of each of its sets, no two groups match, and where two are said to first differ, they do.
+- `group` lists each set as often as you gave it. The sets in a group have the same true counts through `-n`, and no two groups do. Where two groups are said to first differ, they do.
+
+Equalities and chains:
+- An equality passes exactly when it's true through `-n`. A chain passes exactly when each of its links would pass alone.
+- "Agrees through length N" means that N is your `-n`, and that all of the sets' true counts match in every cell up to it.
+- "Holds at every length" is true, and comes with a symmetry for each link, in order. That symmetry turns one set's avoiders into exactly the other's, and keeps the statistic that you asked about.
+- A failure is shown at the smallest length where any link fails, with the leftmost link that fails there and its true counts.
+
+Values and formulas:
+- Your values pass exactly when they're all true and within `-n`, and fail exactly when one within `-n` is false. Otherwise they're unchecked.
+- A failure shows your value beside the true count, and all your values at smaller lengths are right.
+- A formula agrees exactly when it starts within `-n`, and its exact value is the true count at every length from there through `-n`. For `a(n,k)`, that covers every k that any avoider has.
+- A false or undefined formula is shown at the smallest length in its range where it fails, and the smallest k there, with its exact value, if it has one, and the true count.
+- A generating function is judged in the same way, by the coefficients that the program works out for it. Their arithmetic is exact, and `-n` doesn't change them. **That they really are your function's coefficients is only tested.**
+
+Stopping early:
+- If a claim fails at length n, counting for that claim stops by length n + n/16.
 
 Where the proofs stop:
-- They start from the sets, rows, expressions and series that were read, and end at the tables and verdicts, before those are put into words.
+- They start after your input has been read, and end before the answer is put into words.
 - They're about runs that finish, and put no limit on time or memory.
-- They're stated in these definitions, which are worth reading: `true_count` in src/counts.stet, `has_pattern` in src/occurrences.stet, `descents` and `inversions` in src/permutations.stet, and `Symmetry.image` in src/symmetries.stet. For formulas they're `meaning` in src/meanings.stet, `expansion` in src/expansions.stet, `is_covered` in src/formulas.stet and the arithmetic in src/ratios.stet. The list of a length's permutations is proved to have each just once.
+- They rely on a few definitions being the right ones. To check those, read `true_count` in src/counts.stet, `has_pattern` in src/occurrences.stet, `descents` and `inversions` in src/permutations.stet, and `Symmetry.image` in src/symmetries.stet. For formulas, read `meaning` in src/meanings.stet, `expansion` in src/expansions.stet, `is_covered` in src/formulas.stet and the arithmetic in src/ratios.stet. `true_count` goes through a list of a length's permutations, which is proved to have each just once.
 
 Only tested:
-- Reading sets, drafts and options, and passing them to the proved functions.
-- Turning a generating function into a power series, which includes its negative powers and whether it's refused. That happens as the draft is read, by code that isn't given `-n`.
-- That the recurrences for a series' powers, quotients and roots give those, and that fractions are printed in lowest terms.
-- The printed text, including the words for each symmetry, and the exit codes. Each command's output is compared with a brute-force model on short permutations.
-- That a symmetry is found whenever one applies. If one were missed, an equality would only be reported through the computed length.
-- The order of the groups, that each later one is compared with an earlier one, and which that is.
+- Reading sets, drafts and options, and passing them to the proved code.
+- Turning a generating function into a power series, or refusing it, which is done without looking at `-n`. Also that the recurrences used for a series' powers, quotients and square roots are the right ones.
+- The exit codes and the printed text, including each symmetry's name and that fractions are in lowest terms. Each command's output is compared with a brute-force model on short permutations.
+- That a symmetry is found whenever one applies. If one were missed, the equality would just be said to agree through `-n`.
+- The order of the groups, and which earlier group each one is compared with, if any.
 
 As a check on the definitions, the counts are also compared with that model through length 7 or 8, along single branches to length 12, and with published counts.
 
