@@ -27,3 +27,31 @@ Each of these follows README.md or NOTES.md, but could hurt a user.
 - **Published results:** formulas or generating functions for Av(1234), Av(1342) and the separable permutations, the Eulerian and Mahonian numbers, the 91 Wilf classes of length 6, and the 38 and 242 of two and three patterns of length 4.
 - **Odd input:** about 80 command lines and drafts, with misplaced `by`, `=` and `has`, wrapped lines, repeated options, byte order marks, UTF-16 and bad UTF-8. Also the example draft cut short at every byte, a draft reached through a link, the program's output as a draft, and a full output device.
 - **Large input:** Av(1324) at length 14, 20,000 claims, a continued fraction 500 deep, 5,000 nested parentheses, and a failing `compare` at the largest `-n`.
+
+## 2027-01-09, a second look, at 2d952d5
+The code is the same as above. One bug, which widens the one above. I saw no wrong count, finding or exit code.
+
+### Bug: a short pattern takes minutes too, on a class of a few hundred permutations
+
+    avoid table 132,321,234561 -n 200
+
+- **Right:** a table that ends with 791 at length 200, within a second or so. No length has more avoiders than that. README.md says that the time grows with the counts, and warns only of "a long pattern", but the longest here has six entries. A ten-line Python script counts the class in 0.8 s, and `table 132,321 -n 200`, which has 19,901 at that length, takes 0.2 s.
+- **Seen:** the right count, after more than five minutes with nothing printed. It takes 0.4 s at `-n 50`, and 12 s at `-n 100`.
+- **Also:** `table 132,321,2345671 -n 100` takes about three minutes to reach 486, where the script takes 0.3 s. `table 123,231,654312 -n 100` takes about 40 s to reach 391.
+
+So a fix for the first bug should be tried on these as well.
+
+### For the owner to decide
+Each of these follows README.md, but could hurt a user. The six above still stand.
+1. **A generating function's constant term isn't checked,** unless the claim ends with `for n >= 0`. `Av(132) has A(x) = (1-sqrt(1-4*x))/(2*x) + 7` agrees "from length 1", and exits with 0.
+2. **One `-n` covers the whole draft, so its advice can't always be followed.** Take `Av(1342) = Av(2413)`, and then a table for `Av(132,321)` with the false row `20: 192`. The row is UNCHECKED and "needs --through 20". With that, the equality has about 10^14 avoiders to count first. I stopped it at 20 s, with nothing printed. The row has to be moved above it, or to a file of its own.
+3. **Each claim counts its set afresh.** One claim on Av(1324) at length 14 took 14 s, and eight of them took 124 s.
+4. **Some true formulas are said to FAIL,** with "an undefined value", because they use a fraction where an integer is needed. Two are `Av(132) has a(n) = (-1)^n*2^(2*n+1)*binom(1/2,n+1)` and `Av(132,231) has a(n) = 4^((n-1)/2)`. The finding doesn't say which part is undefined.
+
+### What I tried
+Most of this was on the release, built as README.md says.
+- **Printed tables and claimed values against a separate model in Python,** with no difference: 1,040 tables, each number read by the column that it stands under, and 20,800 claimed tables. They covered all four refinements, lengths up to 18, patterns of ten or more entries, rows that are partial, repeated or out of order, and four kinds of line ending.
+- **Typing slips against a separate grammar,** with no difference and no panic: 60,000 drafts with one to three slips, comparing whether each is refused, and the lines that are named. The 129 that were refused by a generating function's rules weren't compared.
+- **Odd input:** about 70 drafts and command lines, with Latin-1 and cut-off characters at the end of a comment, NULs, leading zeros and numbers past 2^64.
+- **The surroundings:** one, two and four cores, closed and non-blocking input and output, a slow pipe, a draft that's replaced during the run or has the output appended to it, a file name that isn't UTF-8, and three signals.
+- **Large input:** a set of 40,320 patterns, sums of 100,000 terms, a claimed value of a million digits, and lengths of 30,000 and 3,000,000 on tiny classes. A generating function with 400 nested layers that each cancel a term can take over 30 s, which I don't count, since no draft would have one.
