@@ -1,7 +1,7 @@
 # Notes
 
 ## Open questions
-- Which link does a false chain show, when a later link fails at a smaller length than an earlier one? The ticket on chains asks for the first from the left. But a chain is one claim, and rule 5 and SPEC.md show a claim at the smallest length where it fails, so that rule is kept. `Av(1324) = Av(1234) = Av(1342)` shows its second link, at length 6, and not its first, at 7. Of the links that fail at the smallest length, the leftmost is shown.
+None.
 
 ## Rules that must always hold
 1. A count is the number of permutations that avoid every one of my patterns. None is missed, counted twice, or put under the wrong descents or inversions.
