@@ -368,6 +368,37 @@ test "check compares a generating function's coefficients" with scenarios {
     """)
 }
 
+test "with no ending, a generating function's constant term has to be 0 or 1" with scenarios {
+  claims = """
+    Av(132) has A(x) = (1-sqrt(1-4*x))/(2*x) + 7
+    Av(132) has A(x) = (1-sqrt(1-4*x))/(2*x)
+    Av(132) has A(x) = (1-sqrt(1-4*x))/(2*x) - 1
+    Av(132) has A(x) = (1-sqrt(1-4*x))/(2*x) + 1
+    Av(132) has A(x) = (1-sqrt(1-4*x))/(2*x) - 1/2
+    Av(132) has A(x) = (1-sqrt(1-4*x))/(2*x) - 2 + x^3
+    Av(132) has A(x) = (1-sqrt(1-4*x))/(2*x) - 1 + x^3
+    Av(132) has A(x) = (1-sqrt(1-4*x))/(2*x) + 7 for n >= 1
+    Av(132) has A(x) = (1-sqrt(1-4*x))/(2*x) - 1 for n >= 0
+    Av(132) has A(x) = (1-sqrt(1-4*x))/(2*x) + 7 for n >= 12
+    Av(132,231) has a(n) = 2^(n-1)
+    """
+
+  expect_findings("check - -n 8", claims, 1, """
+    line 1: Av(132): FAILS at length 0: claimed 8, counted 1
+    line 2: Av(132): agrees with the formula from length 1 through length 8, and isn't proved beyond it
+    line 3: Av(132): agrees with the formula from length 1 through length 8, and isn't proved beyond it
+    line 4: Av(132): FAILS at length 0: claimed 2, counted 1
+    line 5: Av(132): FAILS at length 0: claimed 1/2, counted 1
+    line 6: Av(132): FAILS at length 0: claimed -1, counted 1
+    line 7: Av(132): FAILS at length 3: claimed 6, counted 5
+    line 8: Av(132): agrees with the formula from length 1 through length 8, and isn't proved beyond it
+    line 9: Av(132): FAILS at length 0: claimed 0, counted 1
+    line 10: Av(132): UNCHECKED from length 12, with no failure before it (needs --through 12)
+    line 11: Av(132, 231): agrees with the formula from length 1 through length 8, and isn't proved beyond it
+    11 claims: 6 failed, 1 with unchecked values
+    """)
+}
+
 test "check rounds and wraps nothing in a formula" with scenarios {
   claims = """
     Av(132, 321) has a(n) = n!/(2*(n-2)!) + 1 for n >= 2
