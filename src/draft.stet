@@ -128,14 +128,14 @@ fn cut_at_has(text: Str) -> (Str, Str)? {
 fn parse_formula(by: Refinement, left: Str, right: Str) -> Formula {
   kind = parse_left_side(by, left)
   var input = scan.new(right)
-  (expression, start) = read_right_side(edit input, kind) catch e {
+  (expression, ending) = read_right_side(edit input, kind) catch e {
     place: Text = if input.rest.is_blank() { "the end" } else { "\"{input.rest.trim()}\"" }
     fail BadLine { reason: "{e.message}, before {place}" }
   }
 
-  if kind is not :generating_function { return Formula { rule: :value_of(expression), start } }
+  if kind is not :generating_function { return Formula { rule: :value_of(expression), ending } }
   series = generating.to_series(expression) catch e { fail BadLine { reason: e.reason } }
-  Formula { rule: :coefficient_of(series), start }
+  Formula { rule: :coefficient_of(series), ending }
 }
 
 fn parse_left_side(by: Refinement, text: Str) -> Kind {
@@ -151,19 +151,19 @@ fn parse_left_side(by: Refinement, text: Str) -> Kind {
   }
 }
 
-// Reads the expression, and the length that the claim starts at.
-fn read_right_side(edit input: Scanner, kind: Kind) -> (Expression, Integer) {
+// Reads the expression, and the N of any ending "for n >= N".
+fn read_right_side(edit input: Scanner, kind: Kind) -> (Expression, Integer?) {
   expression = expressions.read(edit input, kind)
-  var start = Integer.from_int(1)
+  var ending: Integer? = none
   if input.eat_keyword("for", name_letters) {
     input.expect_token("n")
     input.expect_token(">=")
-    start = expressions.read_number(edit input) else fail input.error("expected a length")
+    ending = expressions.read_number(edit input) else fail input.error("expected a length")
     input.expect_end()
   }
 
   if input.skip_to_token() is not none { fail input.error("expected an operator, such as *") }
-  (expression, start)
+  (expression, ending)
 }
 
 // Reads "Av(132)" or "Av(132) by descents".

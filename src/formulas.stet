@@ -12,9 +12,14 @@ import ./ratios { Ratio, whole }
 import ./series { Series }
 import ./tables
 
-// It's claimed for every length from `start`, which may be one that no Int can hold.
-pub data Formula { rule: Rule, start: Integer } where not start.negative
+// `ending` is the N of "for n >= N", which may be one that no Int can hold.
+pub data Formula { rule: Rule, ending: Integer? } where ending?.negative != true
 pub type Rule = value_of(Expression) | coefficient_of(Series)
+
+// The first length in the formula's range.
+pub fn Formula.start(self) -> Integer {
+  if @ending is some(length) { length } else { Integer.from_int(1) }
+}
 
 // `claimed` is none if the formula is undefined there.
 pub data Mismatch { length: Size, cell: Cell, claimed: Fraction?, counted: Int }
@@ -92,30 +97,30 @@ pub fn check(set: PatternSet, by: Refinement, formula: Formula, through: Size) -
   // A formula is said to agree only where its exact value is the true count.
   claim if result is :agrees_through(n) {
     n == through
-      and formula.start.value() <= n
-      and every length in formula.start.value()..=n { holds_at(formula.rule, set, by, length) }
+      and formula.start().value() <= n
+      and every length in formula.start().value()..=n { holds_at(formula.rule, set, by, length) }
   }
 
   // A failure is real and within the formula's range, and there's none at a smaller length there.
   claim if result is :wrong(found) {
-    formula.start.value() <= found.length <= through
+    formula.start().value() <= found.length <= through
       and refutes(found, formula.rule, set, by)
       and not holds_at(formula.rule, set, by, found.length)
-      and every length in formula.start.value()..found.length {
+      and every length in formula.start().value()..found.length {
         holds_at(formula.rule, set, by, length)
       }
   }
 
-  claim (result is :unchecked) == (formula.start.value() > through)
+  claim (result is :unchecked) == (formula.start().value() > through)
 
   // She never waits for a count that goes more than a sixteenth past a failure.
   claim before tables.tabulate(_, _, counted) {
-    every n in formula.start.value()..counted {
+    every n in formula.start().value()..counted {
       counted <= n + n / 16 or holds_at(formula.rule, set, by, n)
     }
   }
 
-  start = formula.start.to_int() else return :unchecked
+  start = formula.start().to_int() else return :unchecked
   if start > through { return :unchecked }
 
   var first: Size = start, last: Size = start

@@ -5,6 +5,7 @@ import system
 import ./comparison { Chain, chain_agrees_at }
 import ./counts { Refinement, agree_at }
 import ./draft { Claim }
+import ./expansions
 import ./formulas { Formula }
 import ./groups
 import ./patterns { PatternSet }
@@ -125,11 +126,18 @@ fn judge_values(set: PatternSet, rows: [values.ClaimedRow], options: Options) ->
 fn judge_formula(set: PatternSet, formula: Formula, options: Options) -> (Outcome, Text) {
   // A formula passes exactly when its range starts within that length and it's true through it,
   // and fails exactly when it's false or undefined there.
-  spec start = formula.start.value()
+  spec start = formula.start().value()
   claim (result.0 is :unchecked) == (start > options.through)
   claim if start <= options.through { result.0 is :passed | :failed }
   claim (result.0 is :failed) == any length in start..=options.through {
     not formulas.holds_at(formula.rule, set, options.by, length)
+  }
+
+  // A generating function with no ending never passes unless its constant term is 0 or 1.
+  claim if result.0 is :passed
+      and formula.ending is none
+      and formula.rule is :coefficient_of(series) {
+    expansions.coefficient(series, 0).to_whole() is some(0 | 1)
   }
 
   verdict = formulas.check(set, options.by, formula, options.through)
