@@ -15,6 +15,7 @@ None.
 9. Changing `-n` never changes a generating function's coefficient, or whether it's refused.
 10. A chain passes exactly when each of its links would pass on a line of its own.
 11. Chains change no word of the answer to an equality of two sets.
+12. A generating function with no `for` ending never passes unless its constant term is 0 or 1.
 
 ## Other rules that a user would notice
 - A proof by symmetry first drops any pattern that contains another of its set, so Av(123, 1234) = Av(321) is reported as proved.

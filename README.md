@@ -58,7 +58,7 @@ Only the rows that you write are checked. Commas separate counts, so leave them 
     Av(132) by descents has a(n,k) = binom(n,k)*binom(n,k+1)/n
     Av(132) has A(x) = (1-sqrt(1-4*x))/(2*x)
 
-Each is checked from length 1 through `-n`. An ending `for n >= N` starts it at N instead, which may be 0. The findings look like these, and the last is for an N beyond `-n`:
+Each is checked from length 1 through `-n`. An ending `for n >= N` starts it at N instead, which may be 0. With no ending, a generating function's constant term may be 1 or 0, since authors count the empty permutation or leave it out, and any other fails at length 0. The findings look like these, and the last is for an N beyond `-n`:
 
     agrees with the formula from length 1 through length 10, and isn't proved beyond it
     FAILS at length 4 with 1 descent: claimed -27/2, counted 6
@@ -109,6 +109,7 @@ Values and formulas:
 - A formula agrees exactly when it starts within `-n`, and its exact value is the true count at every length from there through `-n`. For `a(n,k)`, that covers every k that any avoider has.
 - A false or undefined formula is shown at the smallest length in its range where it fails, and the smallest k there, with its exact value, if it has one, and the true count.
 - A generating function is judged in the same way, by the coefficients that the program works out for it. Their arithmetic is exact, and `-n` doesn't change them. **That they really are your function's coefficients is only tested.**
+- With no `for` ending, a generating function never passes unless the constant term that's worked out for it is 0 or 1. Its range starts at length 1 if so, and otherwise at 0.
 
 Stopping early:
 - If a claim fails at length n, counting for that claim stops by length n + n/16.

@@ -6,6 +6,7 @@ import ./expansions
 import ./expressions { Expression }
 import ./fractions { Fraction, value_or_none }
 import ./meanings { Subject }
+import ./occurrences { avoids }
 import ./patterns { PatternSet }
 import ./permutations
 import ./ratios { Ratio, whole }
@@ -16,9 +17,26 @@ import ./tables
 pub data Formula { rule: Rule, ending: Integer? } where ending?.negative != true
 pub type Rule = value_of(Expression) | coefficient_of(Series)
 
-// The first length in the formula's range.
+// The first length in the formula's range. Authors count the empty permutation or leave it out, so
+// with no ending a constant term of 1 or 0 isn't judged. Any other is.
 pub fn Formula.start(self) -> Integer {
-  if @ending is some(length) { length } else { Integer.from_int(1) }
+  claim result.value()
+    == if @ending is some(length) {
+      length.value()
+    } else if @rule is :coefficient_of(series) and not has_usual_constant(series) {
+      0
+    } else {
+      1
+    }
+
+  if @ending is some(length) { return length }
+  :coefficient_of(series) = @rule else return Integer.from_int(1)
+  constant = series.coefficients(1)[0].to_integer()?.to_int()
+  Integer.from_int(if constant is some(0 | 1) { 1 } else { 0 })
+}
+
+spec fn has_usual_constant(series: Series) -> Bool {
+  expansions.coefficient(series, 0).to_whole() is some(0 | 1)
 }
 
 // `claimed` is none if the formula is undefined there.
@@ -77,6 +95,19 @@ pub spec fn holds_at(rule: Rule, set: PatternSet, by: Refinement, length: Int) -
   every cell: Cell {
     if is_covered(subject, cell) { is_right(rule, subject, cell) }
   }
+}
+
+// Every set has one avoider of length 0, the empty permutation.
+pub proof fn counts_one_at_zero(rule: Rule, set: PatternSet, by: Refinement) {
+  claim if rule is :coefficient_of(series) and holds_at(rule, set, by, 0) {
+    expansions.coefficient(series, 0) == whole(1)
+  }
+
+  subject = Subject { set, by, length: 0 }
+  permutations.of_nothing()
+  prove avoids([], set.patterns)
+  prove count_in(subject, Cell {}) == 1
+  prove is_covered(subject, Cell {})
 }
 
 // The mismatch sets the rule's exact value against the true count, at the least k where they

@@ -140,6 +140,7 @@ fn judge_formula(set: PatternSet, formula: Formula, options: Options) -> (Outcom
     expansions.coefficient(series, 0).to_whole() is some(0 | 1)
   }
 
+  proof formulas.counts_one_at_zero(formula.rule, set, options.by)
   verdict = formulas.check(set, options.by, formula, options.through)
   outcome: Outcome = match verdict {
     :agrees_through(_) => :passed
