@@ -210,6 +210,35 @@ test "a comment doesn't hide the false claim on the next line" with scenarios {
   expect_run("check -", CommandResult { exit_code: 1, stdout }, claims)
 }
 
+test "a form feed or a vertical tab ends a comment, and changes no line's number" with scenarios {
+  claims = """
+    Av(132) = 1, 2, 5
+    # page 2\u{C}Av(132) = 1, 2, 6
+    Av(123) = 1, 2, 5  # Knuth\u{B}Av(123) = Av(321)  # clear\u{C}# page 3\u{C}
+    Av(132) by descents:
+      3: 1 3 1  # page 4\u{C}  4: 1 5 7 1
+    \u{C}Av(132) = 1, 2,\u{C} 5, 14
+    """
+
+  expect_findings("check -", claims, 1, """
+    line 1: Av(132): the claimed values are right, the last at length 3
+    line 2: Av(132): FAILS at length 3: claimed 6, counted 5
+    line 3: Av(123): the claimed values are right, the last at length 3
+    line 3: Av(123) = Av(321): holds at every length, by reversal
+    line 4: Av(132) by descents: FAILS at length 4 with 1 descent: claimed 5, counted 6
+    line 6: Av(132): the claimed values are right, the last at length 4
+    6 claims: 2 failed, 0 with unchecked values
+    """)
+}
+
+test "a mistake after a comment and a page break is refused, with its line" with scenarios {
+  expect_refusal(
+    "check -",
+    "line 2: expected a claim with = in it, or a heading that ends with :",
+    "Av(132) = 1, 2, 5  # page 1\u{C}\n# page 2\u{C}Theorem 3\nAv(123) = Av(321)\n",
+  )
+}
+
 test "check gives each true chain one finding" with scenarios {
   claims = """
     # Wilf classes
