@@ -55,26 +55,42 @@ table Ending          | chars: Str {
   paragraph_separator | "\u{2029}"
 }
 
-data WrittenLine { has_claim: Bool, comment: Text?, ending: Ending }
-
-fn on_one_line(text: Str) -> Text {
-  var line: Text = text
-  for ending in Ending.all { line = line.replace(ending.chars, " ") }
-  line
+table PageBreak | chars: Str {
+  form_feed     | "\u{C}"
+  vertical_tab  | "\u{B}"
 }
 
-test "every claim is read, under its own line's number, whatever the comments and line endings" (
+// A line has any number of parts that end with a comment and a page break, and then one more.
+data WrittenLine { broken: List<BrokenPart>, has_claim: Bool, comment: Text?, ending: Ending }
+data BrokenPart { has_claim: Bool, comment: Text, page_break: PageBreak }
+
+fn as_comment(text: Str) -> Text {
+  var comment = "#{text}"
+  for ending in Ending.all { comment = comment.replace(ending.chars, " ") }
+  for page_break in PageBreak.all { comment = comment.replace(page_break.chars, " ") }
+  comment
+}
+
+// Each claim has a value of its own, so that their order shows.
+fn write_claim(edit text: Text, edit claims: List<Claim>, line_number: Int) {
+  text += "Av(132) = {claims.size}"
+  row = ClaimedRow { length: 1, values: [Numeral("{claims.size}")] }
+  claims.push(about_132(line_number, :length, :rows([row])))
+}
+
+test "every claim is read, under its own line's number, whatever the comments and their ends" (
   lines: List<WrittenLine>,
 ) {
   var text = "", expected = List<Claim>()
   for index, line in lines {
-    text += if line.has_claim { "Av(132) = {index}" } else { " " }
-    if line.comment is some(comment) { text += "#{on_one_line(comment)}" }
-    text += line.ending.chars
-    if line.has_claim {
-      row = ClaimedRow { length: 1, values: [Numeral("{index}")] }
-      expected.push(about_132(index + 1, :length, :rows([row])))
+    for part in line.broken {
+      if part.has_claim { write_claim(edit text, edit expected, index + 1) }
+      text += as_comment(part.comment) + part.page_break.chars
     }
+
+    if line.has_claim { write_claim(edit text, edit expected, index + 1) } else { text += " " }
+    if line.comment is some(comment) { text += as_comment(comment) }
+    text += line.ending.chars
   }
 
   if expected.is_empty() {
@@ -82,6 +98,12 @@ test "every claim is read, under its own line's number, whatever the comments an
   } else {
     expect parse(text) == expected
   }
+}
+
+test "outside a comment, a form feed is a space and a vertical tab is a mistake" {
+  expect parse("\u{C}Av(132) = 1,\u{C}2\u{C}") == parse("Av(132) = 1, 2")
+  text = each("\u{B}Av(1) = 0", "Av(1) = 0\u{B}Av(1) = 0", "Av(1) = 0\u{C}Av(1) = 0")
+  expect parse(each("", "#\u{C}") + text) fails BadDraft { .. }
 }
 
 fn refusal(text: Str) -> Text? {
