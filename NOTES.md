@@ -16,6 +16,7 @@ None.
 10. A chain passes exactly when each of its links would pass on a line of its own.
 11. Chains change no word of the answer to an equality of two sets.
 12. A generating function with no `for` ending never passes unless its constant term is 0 or 1.
+13. A comment never hides what follows a line ending, a form feed or a vertical tab.
 
 ## Other rules that a user would notice
 - A proof by symmetry first drops any pattern that contains another of its set, so Av(123, 1234) = Av(321) is reported as proved.
@@ -23,6 +24,7 @@ None.
 - Only classical patterns are read. One with dashes, such as 1-32, is refused, since it would mean a vincular pattern.
 - Tables are printed from length 1, without the zeros at the end of a row, or a joint table's rows that are all zero. A draft may still have a row for length 0, where the empty permutation is counted.
 - A draft's line, and so a comment, ends at LF, CR LF, a bare CR, or Unicode's next line, line separator or paragraph separator.
+- Outside a comment, a form feed is read as a space, and a vertical tab isn't. Neither ends the line there.
 - A mistake anywhere in a draft, or a draft with no claims, is refused before anything is counted.
 - Each finding or table is written as soon as it's ready, even to a file or a pipe, so stopping a long run loses none of the earlier ones.
 - An equality, or a chain's link, that a symmetry proves isn't counted at all.

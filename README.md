@@ -47,6 +47,8 @@ Any combination of reversal, complement and inverse can prove that plain counts 
     Av(123) by both:                 # a length and a number of descents, then counts by inversions
       3, 1: 0 2 2
 
+A comment starts at `#`. It ends with its line, or at a form feed or a vertical tab, as text from a PDF has between pages. What follows one of those is read as a line of its own, under the same line number.
+
 A chain has only sets. Its `by` goes after the last one, and covers them all.
 
 Only the rows that you write are checked. Commas separate counts, so leave them out of thousands. A value at a length beyond `-n` is reported as UNCHECKED.

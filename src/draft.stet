@@ -14,8 +14,11 @@ pub type Expected = other_sets(List<PatternSet>) | rows(List<ClaimedRow>) | form
 pub data BadDraft { reason: Text }
 data BadLine { reason: Text }
 
-// A line that isn't blank, without its comment.
+// A line that isn't blank, without its comment. A page break ends a comment, and what follows is
+// another Line with the same number.
 data Line { number: Int, text: Str }
+
+const page_breaks = ascii_set("\u{B}\u{C}")  // a vertical tab and a form feed
 
 pub fn parse(text: Str) -> List<Claim> {
   plain = with_plain_line_endings(text)
@@ -46,8 +49,15 @@ fn with_plain_line_endings(text: Str) -> Text {
 fn significant_lines(text: Str) -> List<Line> {
   var lines = List<Line>()
   for index, line in text.trim_prefix("\u{FEFF}").lines() {
-    content = line.cut('#').0.trim()
-    if not content.is_empty() { lines.push(Line { number: index + 1, text: content }) }
+    var unread = line
+    loop {
+      (before, after) = unread.cut('#')
+      content = before.trim()
+      if not content.is_empty() { lines.push(Line { number: index + 1, text: content }) }
+      comment = after else break
+      end = comment.bytes.find_in(page_breaks) else break
+      unread = comment[end + 1..]
+    }
   }
 
   lines
