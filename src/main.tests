@@ -344,14 +344,41 @@ test "check shows where a formula is first false or undefined" with scenarios {
   expect_findings("check -", claims, 1, """
     line 1: Av(1324): FAILS at length 7: claimed 2761, counted 2762
     line 2: Av(132): FAILS at length 4: claimed 35/3, counted 14
-    line 3: Av(123, 2143): FAILS at length 1: claimed an undefined value, counted 1
-    line 4: Av(132): FAILS at length 1: claimed an undefined value, counted 1
-    line 5: Av(12): FAILS at length 5: claimed an undefined value, counted 1
-    line 6: Av(12): FAILS at length 3: claimed an undefined value, counted 1
+    line 3: Av(123, 2143): FAILS at length 1: claimed an undefined value (a count at a length outside 0 to n-1), counted 1
+    line 4: Av(132): FAILS at length 1: claimed an undefined value (a count at a length outside 0 to n-1), counted 1
+    line 5: Av(12): FAILS at length 5: claimed an undefined value (division by zero), counted 1
+    line 6: Av(12): FAILS at length 3: claimed an undefined value (a fraction where an integer is needed), counted 1
     line 7: Av(132, 231): FAILS at length 0: claimed 1/2, counted 1
     line 8: Av(12): FAILS at length 1: claimed -24, counted 1
     line 9: Av(132): UNCHECKED from length 12, with no failure before it (needs --through 12)
     9 claims: 8 failed, 1 with unchecked values
+    """)
+}
+
+test "check says why a value is undefined" with scenarios {
+  claims = """
+    Av(132) has a(n) = (-1)^n*2^(2*n+1)*binom(1/2,n+1)
+    Av(132,231) has a(n) = 4^((n-1)/2)
+    Av(12) has a(n) = sum(i,1,n/2,1)
+    Av(132,321) has a(n) = n!/(2*(n-2)!) + 1
+    Av(12) has a(n) = (n-3)*(n-3)^-1
+    Av(12) has a(n) = 1 + 0*sum(i,1,n,1/(i-4))
+    Av(132) has a(n) = sum(i,0,n,a(i)*a(n-i))
+    Av(132) by descents has a(n,k) = binom(n-1,k)*binom(n,k+1)/(n-k) + 0/(k-2)
+    Av() by descents has a(n,k) = (k+1)*a(n-1,k) + (n-k)*a(n-1,k-1) for n >= 0
+    """
+
+  expect_findings("check - -n 7", claims, 1, """
+    line 1: Av(132): FAILS at length 1: claimed an undefined value (a fraction where an integer is needed), counted 1
+    line 2: Av(132, 231): FAILS at length 2: claimed an undefined value (a fraction where an integer is needed), counted 2
+    line 3: Av(12): FAILS at length 1: claimed an undefined value (a fraction where an integer is needed), counted 1
+    line 4: Av(132, 321): FAILS at length 1: claimed an undefined value (the factorial of a negative number), counted 1
+    line 5: Av(12): FAILS at length 3: claimed an undefined value (division by zero), counted 1
+    line 6: Av(12): FAILS at length 4: claimed an undefined value (division by zero), counted 1
+    line 7: Av(132): FAILS at length 1: claimed an undefined value (a count at a length outside 0 to n-1), counted 1
+    line 8: Av(132) by descents: FAILS at length 3 with 2 descents: claimed an undefined value (division by zero), counted 1
+    line 9: Av() by descents: FAILS at length 0 with 0 descents: claimed an undefined value (a count at a length outside 0 to n-1), counted 1
+    9 claims: 9 failed, 0 with unchecked values
     """)
 }
 
