@@ -17,6 +17,7 @@ None.
 11. Chains change no word of the answer to an equality of two sets.
 12. A generating function with no `for` ending never passes unless its constant term is 0 or 1.
 13. A comment never hides what follows a line ending, a form feed or a vertical tab.
+14. The reason given for an undefined value is true of my formula at the place that's shown.
 
 ## Other rules that a user would notice
 - A proof by symmetry first drops any pattern that contains another of its set, so Av(123, 1234) = Av(321) is reported as proved.

@@ -64,7 +64,7 @@ Each is checked from length 1 through `-n`. An ending `for n >= N` starts it at 
 
     agrees with the formula from length 1 through length 10, and isn't proved beyond it
     FAILS at length 4 with 1 descent: claimed -27/2, counted 6
-    FAILS at length 1 with 0 descents: claimed an undefined value, counted 1
+    FAILS at length 1 with 0 descents: claimed an undefined value (division by zero), counted 1
     UNCHECKED from length 12, with no failure before it (needs --through 12)
 
 Expressions have whole numbers, parentheses and `+-*/^`, with the usual precedence: `-2^2` is -4, `2^3^2` is 512 and `8/4/2` is 1. A product needs its `*`. Exponents are integers, as in `2^-1`, and `0^0` is 1. Arithmetic is exact, in fractions of any size.
@@ -77,7 +77,11 @@ A formula may also use:
 
 By descents or inversions, but not by both, the formula is for `a(n,k)`. It's checked for each k from 0 to the most that any permutation of length n has. It may use `k`, and in place of `a(m)` the true count `a(m,j)`, which is 0 for a negative j.
 
-A value is undefined, and the claim fails there, if any part divides by zero, takes a negative number's factorial, gives `a` any other length, or has a non-integer as an exponent, a sum's end or an argument of `!`, `binom` or `a`.
+A value is undefined, and the claim fails there, if any part of it is. The finding gives one of these reasons, and any one of them if several apply:
+- `division by zero`, which covers a negative power of zero.
+- `a fraction where an integer is needed`, as an exponent, a sum's end or an argument of `!`, `binom` or `a`. A true formula with `binom(1/2,n)` in it has to be rewritten.
+- `the factorial of a negative number`.
+- `a count at a length outside 0 to n-1`.
 
 A generating function's coefficient of x^n is the claimed plain count. In place of a formula's extras it may use `x` and `sqrt`, but neither in an exponent. It's refused, whatever `-n` is, unless it keeps these rules:
 - What's under `sqrt` is a power series with constant term 1, as its root is.

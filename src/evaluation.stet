@@ -1,10 +1,10 @@
 // Works out an expression's exact value.
 import big { Integer }
 import ./counts { Cell }
-import ./expressions { Expression, Operator }
-import ./fractions { Fraction, value_or_none }
+import ./expressions { Expression, Operator, Undefined }
+import ./fractions { Fraction }
 import ./integers
-import ./meanings { Subject, as_whole, combined, earlier_count, meaning, summed }
+import ./meanings { Subject, combined, earlier_count, meaning, summed }
 import ./tables { Breakdown }
 
 // These are the true counts at just the lengths before the subject's.
@@ -16,55 +16,52 @@ pub spec fn leads_up_to(earlier: [Breakdown], subject: Subject) -> Bool {
 
 pub spec fn values_of(letters: [Integer]) -> [Int] { letters.map(letter => letter.value()) }
 
-// Returns none if the value is undefined. `earlier` has just the lengths that `a` may be given.
-pub fn evaluate(expression: Expression, letters: [Integer], earlier: [Breakdown]) -> Fraction? {
+// Fails if the value is undefined. `earlier` has just the lengths that `a` may be given.
+pub fn evaluate(expression: Expression, letters: [Integer], earlier: [Breakdown]) -> Fraction {
   claim every subject: Subject {
     if leads_up_to(earlier, subject) {
-      value_or_none(result) == meaning(expression, values_of(letters), subject)
+      meaning(expression, values_of(letters), subject)
+        == if succeeds { result.value() } else { none }
     }
   }
 
   match expression {
     :number(number) => Fraction.from_integer(number)
     :letter(position) => Fraction.from_integer(letters[position])
-    :negation(operand) => (try evaluate(operand, letters, earlier)).neg()
+    :negation(operand) => evaluate(operand, letters, earlier).neg()
     :binary(operator, left, right) =>
-      apply(operator, try evaluate(left, letters, earlier), try evaluate(right, letters, earlier))
-    :factorial(operand) =>
-      Fraction.from_integer(try integers.factorial(try evaluate_whole(operand, letters, earlier)))
+      apply(operator, evaluate(left, letters, earlier), evaluate(right, letters, earlier))
+    :factorial(operand) => {
+      number = as_integer(evaluate(operand, letters, earlier))
+      Fraction.from_integer(integers.factorial(number) else fail Undefined.negative_factorial)
+    }
     :root(_) => panic("only a generating function is read with sqrt, and not in an exponent")
     :sum(from, to, term) => {
-      first = try evaluate_whole(from, letters, earlier)
-      add_up(term, first, try evaluate_whole(to, letters, earlier), letters, earlier)
+      first = as_integer(evaluate(from, letters, earlier))
+      add_up(term, first, as_integer(evaluate(to, letters, earlier)), letters, earlier)
     }
     :count(length, column) => {
-      whole_length = try evaluate_whole(length, letters, earlier)
-      look_up(earlier, whole_length, try evaluate_whole(column, letters, earlier))
+      whole_length = as_integer(evaluate(length, letters, earlier))
+      look_up(earlier, whole_length, as_integer(evaluate(column, letters, earlier)))
     }
   }
 }
 
-fn evaluate_whole(expression: Expression, letters: [Integer], earlier: [Breakdown]) -> Integer? {
-  claim every subject: Subject {
-    if leads_up_to(earlier, subject) {
-      result?.value() == as_whole(meaning(expression, values_of(letters), subject))
-    }
-  }
-
-  (try evaluate(expression, letters, earlier)).to_integer()
+fn as_integer(number: Fraction) -> Integer {
+  number.to_integer() else fail Undefined.not_an_integer
 }
 
-fn apply(operator: Operator, left: Fraction, right: Fraction) -> Fraction? {
-  claim value_or_none(result) == combined(operator, left.value(), right.value())
+fn apply(operator: Operator, left: Fraction, right: Fraction) -> Fraction {
+  claim combined(operator, left.value(), right.value())
+    == if succeeds { result.value() } else { none }
 
   match operator {
     :plus => left.add(right)
     :minus => left.sub(right)
     :times => left.mul(right)
-    :over => left.div(right)
-    :power => left.pow(try right.to_integer())
-    :binomial =>
-      Fraction.from_integer(integers.binomial(try left.to_integer(), try right.to_integer()))
+    :over => left.div(right) else fail Undefined.zero_divisor
+    :power => left.pow(as_integer(right)) else fail Undefined.zero_divisor
+    :binomial => Fraction.from_integer(integers.binomial(as_integer(left), as_integer(right)))
   }
 }
 
@@ -74,11 +71,11 @@ fn add_up(
   last: Integer,
   letters: [Integer],
   earlier: [Breakdown],
-) -> Fraction? {
+) -> Fraction {
   claim every subject: Subject {
     if leads_up_to(earlier, subject) {
-      value_or_none(result)
-        == summed(term, first.value(), last.value(), values_of(letters), subject)
+      summed(term, first.value(), last.value(), values_of(letters), subject)
+        == if succeeds { result.value() } else { none }
     }
   }
 
@@ -100,7 +97,7 @@ fn add_up(
       spoils_the_sum(term, first.value(), next.value(), last.value(), values_of(letters), subject)
     }
 
-    total = total.add(try evaluate(term, letters + [copy next], earlier))
+    total = total.add(evaluate(term, letters + [copy next], earlier))
     next = next.add_int(1)
   }
 
@@ -122,14 +119,16 @@ proof fn spoils_the_sum(
   if at < last { spoils_the_sum(term, first, at, last - 1, letters, subject) }
 }
 
-fn look_up(earlier: [Breakdown], length: Integer, column: Integer) -> Fraction? {
+fn look_up(earlier: [Breakdown], length: Integer, column: Integer) -> Fraction {
   claim every subject: Subject {
     if leads_up_to(earlier, subject) {
-      value_or_none(result) == earlier_count(subject, length.value(), column.value())
+      earlier_count(subject, length.value(), column.value())
+        == if succeeds { result.value() } else { none }
     }
   }
 
-  breakdown = try earlier.get(try length.to_int())
+  small_length = length.to_int() else fail Undefined.length_out_of_range
+  breakdown = earlier.get(small_length) else fail Undefined.length_out_of_range
   if column.to_int() is some(small) and Size.of(small) is some(position) {
     Fraction.from_int(breakdown.count(Cell { column: position }))
   } else {

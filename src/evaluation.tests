@@ -8,7 +8,8 @@ fn value(text: Str) -> Text? {
   input.expect_end()
   earlier = tables.tabulate(patterns.parse_set("132"), :descents, 3)
   letters = [Integer.from_int(4), Integer.from_int(1)]
-  evaluate(expression, letters, earlier).map(found => "{found}")
+  found = evaluate(expression, letters, earlier) catch _ { return none }
+  "{found}"
 }
 
 test value {

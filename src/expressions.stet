@@ -14,6 +14,9 @@ pub type Expression =
 
 pub type Operator = plus | minus | times | over | power | binomial
 
+// Why an expression has no value.
+pub type Undefined = zero_divisor | not_an_integer | negative_factorial | length_out_of_range
+
 // What an expression is for decides which names it may use.
 pub table Kind        | letters: Str | functions: Str | description: Str {
   plain_formula       | "n"          | "a binom sum"  | "a formula for a(n)"

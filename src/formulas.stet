@@ -3,8 +3,8 @@ import big { Integer }
 import ./counts { Cell, Place, Refinement, true_count }
 import ./evaluation
 import ./expansions
-import ./expressions { Expression }
-import ./fractions { Fraction, value_or_none }
+import ./expressions { Expression, Undefined }
+import ./fractions { Fraction }
 import ./meanings { Subject }
 import ./occurrences { avoids }
 import ./patterns { PatternSet }
@@ -39,8 +39,8 @@ spec fn has_usual_constant(series: Series) -> Bool {
   expansions.coefficient(series, 0).to_whole() is some(0 | 1)
 }
 
-// `claimed` is none if the formula is undefined there.
-pub data Mismatch { length: Size, cell: Cell, claimed: Fraction?, counted: Int }
+pub data Mismatch { length: Size, cell: Cell, claimed: Claimed, counted: Int }
+pub type Claimed = exact(Fraction) | undefined(Undefined)
 
 pub type Verdict = agrees_through(Size) | unchecked | wrong(Mismatch)
 
@@ -51,6 +51,13 @@ pub spec fn claimed_value(rule: Rule, subject: Subject, column: Int) -> Ratio? {
       meanings.meaning(expression, [subject.length], subject)
     :value_of(expression) => meanings.meaning(expression, [subject.length, column], subject)
     :coefficient_of(series) => expansions.coefficient(series, subject.length)
+  }
+}
+
+pub spec fn Claimed.is_given_by(self, rule: Rule, subject: Subject, column: Int) -> Bool {
+  match self {
+    :exact(number) => claimed_value(rule, subject, column) == number.value()
+    :undefined(_) => claimed_value(rule, subject, column) is none
   }
 }
 
@@ -115,7 +122,7 @@ pub proof fn counts_one_at_zero(rule: Rule, set: PatternSet, by: Refinement) {
 pub spec fn refutes(found: Mismatch, rule: Rule, set: PatternSet, by: Refinement) -> Bool {
   subject = Subject { set, by, length: found.length }
   is_covered(subject, found.cell)
-    and value_or_none(found.claimed) == claimed_value(rule, subject, found.cell.column)
+    and found.claimed.is_given_by(rule, subject, found.cell.column)
     and found.counted == count_in(subject, found.cell)
     and not is_right(rule, subject, found.cell)
     and every column in 0..found.cell.column { is_right(rule, subject, Cell { column }) }
@@ -189,17 +196,22 @@ fn first_mismatch(
     for column in 0..last_column(by, length) + 1 {
       invariant every done in 0..column { is_right(rule, subject, Cell { column: done }) }
 
-      claimed = match rule {
-        :value_of(expression) =>
-          evaluation.evaluate(expression, letters(by, length, column), table[..length])
+      cell = Cell { column }
+      counted = table[length].count(cell)
+      value = match rule {
+        :value_of(expression) => evaluation.evaluate(
+          expression,
+          letters(by, length, column),
+          table[..length],
+        ) catch why {
+          return Mismatch { length, cell, claimed: :undefined(why), counted }
+        }
         :coefficient_of(_) => coefficients[length]
       }
 
-      prove value_or_none(claimed) == claimed_value(rule, subject, column)
-      cell = Cell { column }
-      counted = table[length].count(cell)
-      if claimed?.to_integer()?.to_int() != counted {
-        return Mismatch { length, cell, claimed, counted }
+      prove claimed_value(rule, subject, column) == value.value()
+      if value.to_integer()?.to_int() != counted {
+        return Mismatch { length, cell, claimed: :exact(value), counted }
       }
     }
   }

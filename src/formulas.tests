@@ -7,9 +7,13 @@ fn verdict(line: Str, through: Size) -> Verdict {
   check(claimed.set, claimed.by, formula, through)
 }
 
-fn wrong(length: Size, column: Size, claimed: Int?, counted: Int) -> Verdict {
-  value = claimed.map(whole => Fraction.from_int(whole))
-  :wrong(Mismatch { length, cell: Cell { column }, claimed: value, counted })
+fn wrong(length: Size, column: Size, claimed: Int, counted: Int) -> Verdict {
+  value = Fraction.from_int(claimed)
+  :wrong(Mismatch { length, cell: Cell { column }, claimed: :exact(value), counted })
+}
+
+fn undefined(length: Size, column: Size, why: Undefined, counted: Int) -> Verdict {
+  :wrong(Mismatch { length, cell: Cell { column }, claimed: :undefined(why), counted })
 }
 
 // An expression that's 1 at this length and column, and 0 everywhere else.
@@ -38,8 +42,13 @@ test "a formula for the model's table first fails at its first slip that's in ra
       here =
         slips.filter(slip => slip.length == length and (by is :length or slip.column == column))
       if here.is_empty() or not (start <= length <= through) { continue }
-      claimed: Int? = if here.any(slip => slip.is_undefined) { none } else { count - here.size }
-      failures.push(wrong(length, column, claimed, count))
+      failures.push(
+        if here.any(slip => slip.is_undefined) {
+          undefined(length, column, :zero_divisor, count)
+        } else {
+          wrong(length, column, count - here.size, count)
+        }
+      )
     }
   }
 
@@ -59,13 +68,14 @@ test "k goes as far as any permutation's statistic, and no further" {
   last = model.formula_row(PatternSet { patterns: [] }, by, length).size - 1
   start = "Av(21) by {by.name} has a(n,k) = 0^k + 0/(1-"
   expect verdict("{start}{only_at(by, length, last)}) for n >= 0", 6)
-    == wrong(length, last, none, Int(last == 0))
+    == undefined(length, last, :zero_divisor, Int(last == 0))
   expect verdict("{start}{only_at(by, length, last + 1)}) for n >= 0", 6) == :agrees_through(6)
 }
 
 test "a recurrence reads the true counts, and can't read ahead in a longer table" {
   expect verdict("Av(132) has a(n) = 2*a(n-1) for n >= 4", 9) == wrong(4, 0, 10, 14)
-  expect verdict("Av(12) has a(n) = a(n - 1 + 0^(n-33)^2)", 50) == wrong(33, 0, none, 1)
+  expect verdict("Av(12) has a(n) = a(n - 1 + 0^(n-33)^2)", 50)
+    == undefined(33, 0, :length_out_of_range, 1)
 }
 
 test "longer steps neither skip a slip nor pass the last length" {

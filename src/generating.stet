@@ -36,8 +36,9 @@ fn to_laurent(part: Expression) -> Laurent {
 }
 
 fn to_exponent(exponent: Expression) -> Integer {
-  evaluation.evaluate(exponent, [], [])?.to_integer()
-    else fail BadFunction { reason: "an exponent is undefined, or isn't an integer" }
+  refusal = BadFunction { reason: "an exponent is undefined, or isn't an integer" }
+  value = evaluation.evaluate(exponent, [], []) catch _ { fail refusal }
+  value.to_integer() else fail refusal
 }
 
 fn unshifted(take series: Series) -> Laurent { Laurent { shift: Integer.from_int(0), series } }

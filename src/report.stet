@@ -2,6 +2,7 @@
 import unicode
 import ./comparison { Chain, Difference, FalseLink }
 import ./counts { Cell, Refinement }
+import ./expressions { Undefined }
 import ./formulas { Formula }
 import ./groups { Group }
 import ./patterns { PatternSet }
@@ -108,6 +109,13 @@ pub fn values_text(
   "{set}{qualifier(refinement)}: {finding}"
 }
 
+table reason_text(why: Undefined) -> Str {
+  :zero_divisor        => "division by zero"
+  :not_an_integer      => "a fraction where an integer is needed"
+  :negative_factorial  => "the factorial of a negative number"
+  :length_out_of_range => "a count at a length outside 0 to n-1"
+}
+
 pub fn formula_text(
   set: PatternSet,
   refinement: Refinement,
@@ -120,7 +128,11 @@ pub fn formula_text(
     :unchecked => unchecked_text(start, start)
     :wrong(found) => {
       place = place_text(found.length, refinement, found.cell)
-      claimed: Text = if found.claimed is some(value) { "{value}" } else { "an undefined value" }
+      claimed: Text = match found.claimed {
+        :exact(value) => "{value}"
+        :undefined(why) => "an undefined value ({reason_text(why)})"
+      }
+
       "FAILS at {place}: claimed {claimed}, counted {found.counted}"
     }
   }
