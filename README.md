@@ -114,6 +114,7 @@ Values and formulas:
 - A failure shows your value beside the true count, and all your values at smaller lengths are right.
 - A formula agrees exactly when it starts within `-n`, and its exact value is the true count at every length from there through `-n`. For `a(n,k)`, that covers every k that any avoider has.
 - A false or undefined formula is shown at the smallest length in its range where it fails, and the smallest k there, with its exact value, if it has one, and the true count.
+- The reason for an undefined value is true of some part of your formula, at the length and the k that are shown. It never comes from an empty sum's term.
 - A generating function is judged in the same way, by the coefficients that the program works out for it. Their arithmetic is exact, and `-n` doesn't change them. **That they really are your function's coefficients is only tested.**
 - With no `for` ending, a generating function never passes unless the constant term that's worked out for it is 0 or 1. Its range starts at length 1 if so, and otherwise at 0.
 
@@ -123,12 +124,12 @@ Stopping early:
 Where the proofs stop:
 - They start after your input has been read, and end before the answer is put into words.
 - They're about runs that finish, and put no limit on time or memory.
-- They rely on a few definitions being the right ones. To check those, read `true_count` in src/counts.stet, `has_pattern` in src/occurrences.stet, `descents` and `inversions` in src/permutations.stet, and `Symmetry.image` in src/symmetries.stet. For formulas, read `meaning` in src/meanings.stet, `expansion` in src/expansions.stet, `is_covered` in src/formulas.stet and the arithmetic in src/ratios.stet. `true_count` goes through a list of a length's permutations, which is proved to have each just once.
+- They rely on a few definitions being the right ones. To check those, read `true_count` in src/counts.stet, `has_pattern` in src/occurrences.stet, `descents` and `inversions` in src/permutations.stet, and `Symmetry.image` in src/symmetries.stet. For formulas, read `meaning` and `is_reason` in src/meanings.stet, `expansion` in src/expansions.stet, `is_covered` in src/formulas.stet and the arithmetic in src/ratios.stet. `true_count` goes through a list of a length's permutations, which is proved to have each just once.
 
 Only tested:
 - Reading sets, drafts and options, and passing them to the proved code.
 - Turning a generating function into a power series, or refusing it, which is done without looking at `-n`. Also that the recurrences used for a series' powers, quotients and square roots are the right ones.
-- The exit codes and the printed text, including each symmetry's name and that fractions are in lowest terms. Each command's output is compared with a brute-force model on short permutations.
+- The exit codes and the printed text, including each symmetry's name, each reason's wording and that fractions are in lowest terms. Each command's output is compared with a brute-force model on short permutations.
 - That a symmetry is found whenever one applies. If one were missed, the equality would just be said to agree through `-n`.
 - The order of the groups, and which earlier group each one is compared with, if any.
 

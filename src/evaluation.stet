@@ -4,7 +4,9 @@ import ./counts { Cell }
 import ./expressions { Expression, Operator, Undefined }
 import ./fractions { Fraction }
 import ./integers
-import ./meanings { Subject, combined, earlier_count, meaning, summed }
+import ./meanings {
+  Subject, combined, earlier_count, is_reason, is_reason_for_a_term, meaning, summed,
+}
 import ./tables { Breakdown }
 
 // These are the true counts at just the lengths before the subject's.
@@ -22,6 +24,13 @@ pub fn evaluate(expression: Expression, letters: [Integer], earlier: [Breakdown]
     if leads_up_to(earlier, subject) {
       meaning(expression, values_of(letters), subject)
         == if succeeds { result.value() } else { none }
+    }
+  }
+
+  // The reason that it gives is true of the expression.
+  claim every subject: Subject {
+    if leads_up_to(earlier, subject) and fails why {
+      is_reason(why, expression, values_of(letters), subject)
     }
   }
 
@@ -79,6 +88,12 @@ fn add_up(
     }
   }
 
+  claim every subject: Subject {
+    if leads_up_to(earlier, subject) and fails why {
+      is_reason_for_a_term(why, term, first.value(), last.value(), values_of(letters), subject)
+    }
+  }
+
   var total = Fraction.from_int(0), next = copy first
   while next.compare(last) <= 0 {
     invariant first.value() <= next.value() <= max(first.value(), last.value() + 1)
@@ -95,6 +110,24 @@ fn add_up(
       }
     } by {
       spoils_the_sum(term, first.value(), next.value(), last.value(), values_of(letters), subject)
+    }
+
+    prove every subject: Subject {
+      every why: Undefined {
+        if is_reason(why, term, values_of(letters) + [next.value()], subject) {
+          is_reason_for_a_term(why, term, first.value(), last.value(), values_of(letters), subject)
+        }
+      }
+    } by {
+      explains_the_sum(
+        why,
+        term,
+        first.value(),
+        next.value(),
+        last.value(),
+        values_of(letters),
+        subject,
+      )
     }
 
     total = total.add(evaluate(term, letters + [copy next], earlier))
@@ -117,6 +150,24 @@ proof fn spoils_the_sum(
   decreases last - at
 
   if at < last { spoils_the_sum(term, first, at, last - 1, letters, subject) }
+}
+
+proof fn explains_the_sum(
+  why: Undefined,
+  term: Expression,
+  first: Int,
+  at: Int,
+  last: Int,
+  letters: [Int],
+  subject: Subject,
+) {
+  require first <= at <= last, is_reason(why, term, letters + [at], subject)
+  claim is_reason_for_a_term(why, term, first, last, letters, subject)
+  decreases last - at
+
+  if at < last {
+    explains_the_sum(why, term, first, at, last - 1, letters, subject)
+  }
 }
 
 fn look_up(earlier: [Breakdown], length: Integer, column: Integer) -> Fraction {

@@ -44,20 +44,26 @@ pub type Claimed = exact(Fraction) | undefined(Undefined)
 
 pub type Verdict = agrees_through(Size) | unchecked | wrong(Mismatch)
 
+// The values of n and, for a refined formula, k.
+spec fn letters_at(subject: Subject, column: Int) -> [Int] {
+  if subject.by is :length { [subject.length] } else { [subject.length, column] }
+}
+
 // What the rule gives for a column, or none if it's undefined there.
 pub spec fn claimed_value(rule: Rule, subject: Subject, column: Int) -> Ratio? {
   match rule {
-    :value_of(expression) if subject.by is :length =>
-      meanings.meaning(expression, [subject.length], subject)
-    :value_of(expression) => meanings.meaning(expression, [subject.length, column], subject)
+    :value_of(expression) => meanings.meaning(expression, letters_at(subject, column), subject)
     :coefficient_of(series) => expansions.coefficient(series, subject.length)
   }
 }
 
+// It's the rule's exact value for a column, or a true reason why there's none.
 pub spec fn Claimed.is_given_by(self, rule: Rule, subject: Subject, column: Int) -> Bool {
   match self {
     :exact(number) => claimed_value(rule, subject, column) == number.value()
-    :undefined(_) => claimed_value(rule, subject, column) is none
+    :undefined(why) => claimed_value(rule, subject, column) is none
+      and rule is :value_of(expression)
+      and meanings.is_reason(why, expression, letters_at(subject, column), subject)
   }
 }
 

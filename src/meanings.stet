@@ -1,7 +1,7 @@
 // What a formula's expression means, in rational numbers and true counts. None of it is compiled,
 // and it shares nothing with the code that works values out.
 import ./counts { Cell, Place, Refinement, true_count }
-import ./expressions { Expression, Operator }
+import ./expressions { Expression, Operator, Undefined }
 import ./patterns { PatternSet }
 import ./ratios { Ratio, whole }
 
@@ -70,6 +70,74 @@ pub spec fn earlier_count(subject: Subject, length: Int, column: Int) -> Ratio? 
   if not (0 <= column <= 1 << 56) { return whole(0) }  // These are all the columns that a Cell has.
   whole(true_count(subject.set.patterns, Place { length, by: subject.by, cell: Cell { column } }))
 }
+
+// Whether the reason is true of the expression, or of a part that its value depends on. Several
+// reasons may be.
+pub spec fn is_reason(
+  why: Undefined,
+  expression: Expression,
+  letters: [Int],
+  subject: Subject,
+) -> Bool {
+  decreases (node_count(expression), 0)
+
+  is_own_reason(why, expression, letters, subject) or match expression {
+    :number(_) | :letter(_) => false
+    :negation(operand) | :factorial(operand) | :root(operand) =>
+      is_reason(why, operand, letters, subject)
+    :binary(_, left, right) | :count(left, right) =>
+      is_reason(why, left, letters, subject) or is_reason(why, right, letters, subject)
+    :sum(from, to, term) => is_reason(why, from, letters, subject)
+      or is_reason(why, to, letters, subject)
+      or (as_whole(meaning(from, letters, subject)) is some(first)
+        and as_whole(meaning(to, letters, subject)) is some(last)
+        and is_reason_for_a_term(why, term, first, last, letters, subject))
+  }
+}
+
+pub spec fn is_reason_for_a_term(
+  why: Undefined,
+  term: Expression,
+  first: Int,
+  last: Int,
+  letters: [Int],
+  subject: Subject,
+) -> Bool {
+  decreases (node_count(term), max(last + 1 - first, 0))
+
+  if last < first { return false }
+  is_reason(why, term, letters + [last], subject)
+    or is_reason_for_a_term(why, term, first, last - 1, letters, subject)
+}
+
+// Whether the reason is true of the expression's outermost operation.
+spec fn is_own_reason(
+  why: Undefined,
+  expression: Expression,
+  letters: [Int],
+  subject: Subject,
+) -> Bool {
+  match (why, expression) {
+    (:zero_divisor, :binary(:over, _, divisor)) => meaning(divisor, letters, subject) == whole(0)
+    (:zero_divisor, :binary(:power, base, exponent)) => meaning(base, letters, subject) == whole(0)
+      and is_negative(meaning(exponent, letters, subject))
+    (:not_an_integer, :binary(:power, _, operand) | :factorial(operand)) =>
+      is_fraction(meaning(operand, letters, subject))
+    (
+      :not_an_integer,
+      :binary(:binomial, left, right) | :sum(left, right, _) | :count(left, right),
+    ) => is_fraction(meaning(left, letters, subject))
+      or is_fraction(meaning(right, letters, subject))
+    (:negative_factorial, :factorial(operand)) => is_negative(meaning(operand, letters, subject))
+    (:length_out_of_range, :count(length, _)) =>
+      as_whole(meaning(length, letters, subject)) is some(m) and not (0 <= m < subject.length)
+    else => false
+  }
+}
+
+spec fn is_fraction(value: Ratio?) -> Bool { value is some(number) and number.to_whole() is none }
+
+spec fn is_negative(value: Ratio?) -> Bool { value is some(number) and number.top < 0 }
 
 spec fn node_count(expression: Expression) -> Int {
   claim result > 0
