@@ -23,6 +23,12 @@ test "a slowly growing class is counted at lengths past a machine word" {
   for n, total in totals("132,321", 70) { expect total == 1 + n * (n - 1) / 2 }
 }
 
+test "a long pattern is no burden on a class of a few hundred permutations" {
+  for n, total in totals("132,321,2.3.4.5.6.7.8.9.10.11.12.1", 35) {
+    expect total == if n < 12 { 1 + n * (n - 1) / 2 } else { 10 * n - 54 }
+  }
+}
+
 fn expect_model_tallies(set: PatternSet, through: Size) {
   for length, tally in count(set, through) {
     var expected = Map<Statistics, Int>()

@@ -506,6 +506,40 @@ test "a formula that starts beyond -n is unchecked" with scenarios {
     """)
 }
 
+fn dotted(entries: [Int]) -> Text { entries.map(entry => "{entry}").join(".") }
+
+test "long patterns are compared at once, and a redundant one is dropped whatever -n is"
+    with scenarios {
+  rising = List.filled_by(34, i => i + 1)
+  swapped = rising[..15] + [17, 16]
+  set = "Av({dotted(swapped)}, {dotted(rising)})"
+  reverse_set = "Av({dotted(swapped.reversed())}, {dotted(rising.reversed())})"
+  claims = "{set} = 1, 2, 6\n{set} = {reverse_set}\nAv(123, 12345) = Av(321)"
+  expect_findings("check - -n 3", claims, 0, """
+    line 1: {set}: the claimed values are right, the last at length 3
+    line 2: {set} = {reverse_set}: holds at every length, by reversal
+    line 3: Av(123, 12345) = Av(321): holds at every length, by reversal
+    3 claims: 0 failed, 0 with unchecked values
+    """)
+}
+
+test "check reaches long lengths in small classes" with scenarios {
+  claims = """
+    Av(132,321,234561) has a(n) = 4*n-9 for n >= 4
+    Av(132,321,2345671):
+      100: 487
+    Av(123,231,654312):
+      100: 391
+    """
+
+  expect_findings("check - -n 100", claims, 1, """
+    line 1: Av(132, 321, 234561): agrees with the formula from length 4 through length 100, and isn't proved beyond it
+    line 2: Av(132, 321, 2345671): FAILS at length 100: claimed 487, counted 486
+    line 4: Av(123, 231, 654312): the claimed values are right, the last at length 100
+    3 claims: 1 failed, 0 with unchecked values
+    """)
+}
+
 test "a draft that can't be read is refused before any claim is checked" with scenarios {
   expect_refusal("check -", `line 2: "x" isn't a count`, "Av(12) = 1\nAv(21) = x")
 }
