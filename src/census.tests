@@ -29,6 +29,16 @@ test "a long pattern is no burden on a class of a few hundred permutations" {
   }
 }
 
+// A search that tried every way to begin a pattern would run out of time here.
+test "a random small class has the model's totals, at lengths far past its patterns'" (seed: u64) {
+  set = model.random_small_class(seed)
+  found = count(set, 48).map(tally => tally.total)
+  expect found[..=20] == model.totals_by_deletion(set, 20)
+
+  // By then it grows at a steady rate.
+  for n in 30..=48 { expect found[n] - found[n - 1] == found[29] - found[28] }
+}
+
 fn expect_model_tallies(set: PatternSet, through: Size) {
   for length, tally in count(set, through) {
     var expected = Map<Statistics, Int>()

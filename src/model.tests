@@ -18,7 +18,7 @@ pub fn permutations(length: Int) -> List<List<Int>> {
   all
 }
 
-fn ranks(values: [Int]) -> List<Int> { values.map(value => values.count(x => x <= value)) }
+pub fn ranks(values: [Int]) -> List<Int> { values.map(value => values.count(x => x <= value)) }
 
 pub fn contains(permutation: [Int], pattern: [Int]) -> Bool {
   for subset in 0..(1 << permutation.size) {
@@ -36,6 +36,31 @@ pub fn contains(permutation: [Int], pattern: [Int]) -> Bool {
 
 pub fn avoiders(set: PatternSet, length: Int) -> List<List<Int>> {
   permutations(length).filter(each => not set.patterns.any(pattern => contains(each, pattern)))
+}
+
+// How many avoiders each length has, found with no search, so it's quick for any small class. A
+// permutation avoids the set if it isn't in it, and all that are one entry shorter avoid it.
+pub fn totals_by_deletion(set: PatternSet, through: Int) -> List<Int> {
+  var level: Set<List<Int>> = Set.of([List<Int>()]), totals: List<Int> = [1]
+  for length in 1..=through {
+    var next = Set<List<Int>>()
+    for parent in level {
+      for site in 0..length {
+        child = parent[..site] + [length] + parent[site..]
+        if set.patterns.any(pattern => pattern == child) { continue }
+        if child.all(entry => level.has(deleted(child, entry))) { next.add(child) }
+      }
+    }
+
+    totals.push(next.size)
+    level = next
+  }
+
+  totals
+}
+
+fn deleted(permutation: [Int], entry: Int) -> List<Int> {
+  permutation.filter(x => x != entry).map(x => if x < entry { x } else { x - 1 })
 }
 
 pub fn descents(permutation: [Int]) -> Int {
@@ -60,6 +85,40 @@ pub fn complement(permutation: [Int]) -> List<Int> {
 // Lists the position of 1, then that of 2, and so on.
 pub fn inverse(permutation: [Int]) -> List<Int> {
   List.filled_by(permutation.size, i => i + 1).sorted_by(position => permutation[position - 1])
+}
+
+// One of a permutation's eight images, numbered from 0.
+pub fn image(permutation: [Int], number: Int) -> List<Int> {
+  var moved = if number % 2 == 1 { inverse(permutation) } else { copy permutation }
+  if number % 4 >= 2 { moved.reverse() }
+  if number >= 4 { complement(moved) } else { moved }
+}
+
+// An image of Av(132, 321) or of Av(123, 231), which grow as the square of the length, with one or
+// two of its own avoiders forbidden too. Those are three runs, and have up to 14 entries.
+pub fn random_small_class(seed: u64) -> PatternSet {
+  var rng = random.new(seed)
+  is_rising = rng.below(2) == 0
+  var patterns: List<List<Int>> = if is_rising {
+    [[1, 3, 2], [3, 2, 1]]
+  } else {
+    [[1, 2, 3], [2, 3, 1]]
+  }
+
+  for _ in 0..=rng.below(2) {
+    (a, b, c) = (1 + rng.below(10), 1 + rng.below(2), rng.below(3))
+    all = List.filled_by(a + b + c, i => i + 1)
+    patterns.push(
+      if is_rising {
+        all[b..a + b] + all[..b] + all[a + b..]
+      } else {
+        all[b + c..].reversed() + all[..b].reversed() + all[b..b + c].reversed()
+      }
+    )
+  }
+
+  number = rng.below(8)
+  PatternSet { patterns: patterns.map(pattern => Pattern(image(pattern, number))) }
 }
 
 // A set of up to four patterns, mostly of lengths 3 to 5, since shorter ones leave few avoiders.
