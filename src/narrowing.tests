@@ -1,0 +1,38 @@
+import random
+import ./model
+
+test "every short pattern is found in just the hosts where the model finds it" {
+  for host in model.permutations(each(0..=6)) {
+    for length in 0..=4 {
+      for pattern in model.permutations(length) {
+        expect occurs(host, pattern, Split {}, Split {}) == model.contains(host, pattern)
+      }
+    }
+  }
+}
+
+fn shuffled(edit rng: random.Rng, size: Int) -> List<Int> {
+  var entries = List.filled_by(size, i => i + 1)
+  rng.shuffle(edit entries)
+  entries
+}
+
+test "an occurrence is found exactly when some subsequence obeys both splits" (seed: u64) {
+  var rng = random.new(seed)
+  (host, pattern) = (shuffled(edit rng, 10), shuffled(edit rng, 2 + rng.below(4)))
+  var found = List<List<Int>>()
+  for subset in 0..(1 << host.size) {
+    positions = List.filled_by(host.size, at => at).filter(at => (subset >> at) & 1 == 1)
+    if model.ranks(positions.map(at => host[at])) == pattern { found.push(positions) }
+  }
+
+  for _ in 0..50 {
+    splits = List.filled_by(2, _ => {
+      Split { site: rng.below(host.size + 1), entries_before: rng.below(pattern.size + 1) }
+    })
+
+    expect occurs(host, pattern, splits[0], splits[1]) == found.any(positions => {
+      splits.all(split => positions.count(at => at < split.site) == split.entries_before)
+    })
+  }
+}
