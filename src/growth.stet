@@ -180,8 +180,7 @@ fn Tree.is_blocked(
     if obstacle.largest_side != side { continue }
     second = Split { site, entries_before: obstacle.entries_before_second }
     largest = Split { site: next_site, entries_before: obstacle.entries_before_largest }
-    scratch.clear()
-    if occurrences.complete(parent.entries, obstacle.rest, second, largest, edit scratch) {
+    if occurrences.occurs(parent.entries, obstacle.rest, second, largest, edit scratch) {
       return true
     }
   }

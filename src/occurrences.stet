@@ -1,6 +1,9 @@
 // The search for a pattern inside a permutation, which is called the host.
 part proofs/occurrences
 
+import ./narrowing
+import ./permutations { is_arrangement }
+
 // A demand that exactly `entries_before` of an occurrence's entries stand left of a site.
 // Site s is the gap just before position s of the host.
 pub data Split { site: Int = 0, entries_before: Int = 0 }
@@ -44,34 +47,64 @@ pub spec fn obeys(positions: [Int], first: Split, second: Split) -> Bool {
   }
 }
 
+pub spec fn has_occurrence(host: [Int], pattern: [Int], first: Split, second: Split) -> Bool {
+  any positions: Sequence {
+    is_occurrence(host, pattern, positions.items) and obeys(positions.items, first, second)
+  }
+}
+
 pub fn contains(host: [Int], pattern: [Int]) -> Bool {
+  proved require is_arrangement(host) and is_arrangement(pattern)
+
   // A pattern is found exactly when some of the host's entries have its relative order.
   claim result == has_pattern(host, pattern)
 
-  var chosen = List<Int>()
-  complete(host, pattern, Split {}, Split {}, edit chosen)
+  var scratch = List<Int>()
+  occurs(host, pattern, Split {}, Split {}, edit scratch)
+}
+
+// Whether the pattern has an occurrence that obeys both splits.
+//
+// Choosing its entries from the left is quickest for the short hosts that large classes have. In a
+// long host it can try vastly many ways to begin the pattern, so it gets only about as many tries
+// as narrowing would cost.
+pub inline fn occurs(
+  host: [Int],
+  pattern: [Int],
+  first: Split,
+  second: Split,
+  edit scratch: List<Int>,
+) -> Bool {
+  proved require is_arrangement(host) and is_arrangement(pattern)
+  claim result == has_occurrence(host, pattern, first, second)
+
+  scratch.clear()
+  var tries = 200 + 4 * host.size
+  complete(host, pattern, first, second, edit scratch, edit tries)
+    else narrowing.occurs(host, pattern, first, second)
 }
 
 // Tries to extend the chosen positions to an occurrence that obeys both splits. If there's none,
-// it returns false and leaves `chosen` as it was.
-pub fn complete(
+// it returns false and leaves `chosen` as it was. Returns none if it runs out of tries.
+fn complete(
   host: [Int],
   pattern: [Int],
   first: Split,
   second: Split,
   edit chosen: List<Int>,
-) -> Bool {
+  edit tries: Int,
+) -> Bool? {
   proved require begins_occurrence(host, pattern, chosen) and obeys(chosen, first, second)
-  claim if result {
+  claim if result == true {
     is_occurrence(host, pattern, chosen) and obeys(chosen, first, second)
-  } else {
-    chosen == old chosen
   }
+
+  claim if result == false { chosen == old chosen }
 
   // No occurrence is missed.
   claim every positions: Sequence {
     if is_occurrence(host, pattern, positions.items) and obeys(positions.items, first, second) {
-      result or not (old chosen).is_prefix_of(positions.items)
+      result != false or not (old chosen).is_prefix_of(positions.items)
     }
   }
 
@@ -95,6 +128,9 @@ pub fn complete(
     leaves_room(host, pattern, positions.items, next)
   }
 
+  tries -= max(to - from, 0)
+  if tries < 0 { return none }
+
   for position in from..to {
     invariant chosen == old chosen
     invariant every positions: Sequence {
@@ -105,7 +141,7 @@ pub fn complete(
 
     if not keeps_order(host, pattern, chosen, host[position]) { continue }
     chosen.push(position)
-    if complete(host, pattern, first, second, edit chosen) { return true }
+    if try complete(host, pattern, first, second, edit chosen, edit tries) { return true }
     _ = chosen.pop()
   }
 
