@@ -77,10 +77,13 @@ pub fn Tree.new(set: PatternSet) -> Tree {
 
   // The pattern 1 has no second entry, and closes the only site there is.
   open_sites: List<Size> = if basis.any(pattern => pattern.size == 1) { [] } else { [0] }
+
+  // A short obstacle is quicker to search for, and often spares the search for a long one.
+  obstacles = basis.filter_map(pattern => obstacle_of(pattern)).sorted_by(each => each.rest.size)
   Tree {
     root: Avoider { entries: [], open_sites, statistics: Statistics {} },
     basis: proof_only(basis),
-    obstacles: basis.filter_map(pattern => obstacle_of(pattern)),
+    obstacles,
   }
 }
 
