@@ -150,7 +150,12 @@ pub fn Tree.child(self, parent: Avoider, site: Size) -> Avoider {
     }
   }
 
-  entries = parent.entries[..site] + [parent.entries.size + 1] + parent.entries[site..]
+  // Joining these with + would allocate more than once.
+  var entries = List<Int>()
+  entries.reserve(parent.entries.size + 1)
+  entries.extend(parent.entries[..site])
+  entries.push(parent.entries.size + 1)
+  entries.extend(parent.entries[site..])
   prove every open in 0..=child.size {
     if avoids(grown(child, open), @basis) { parent.open_sites.has(site_in_parent(open, site)) }
   } by {

@@ -111,11 +111,17 @@ fn complete(
   next = chosen.size
   if next == pattern.size { return true }
 
+  // The later entries need room too, before the end and before each split.
   var from = if next == 0 { 0 } else { chosen[next - 1] + 1 }
-  var to = host.size - (pattern.size - 1 - next)  // The later entries need room too.
-  if next < first.entries_before { to = min(to, first.site) } else { from = max(from, first.site) }
+  var to = host.size - (pattern.size - 1 - next)
+  if next < first.entries_before {
+    to = min(to, first.site - (first.entries_before - 1 - next))
+  } else {
+    from = max(from, first.site)
+  }
+
   if next < second.entries_before {
-    to = min(to, second.site)
+    to = min(to, second.site - (second.entries_before - 1 - next))
   } else {
     from = max(from, second.site)
   }
