@@ -76,6 +76,7 @@ pub inline fn occurs(
   edit scratch: List<Int>,
 ) -> Bool {
   proved require is_arrangement(host) and is_arrangement(pattern)
+  proved require max(first.entries_before, second.entries_before) <= pattern.size
   claim result == has_occurrence(host, pattern, first, second)
 
   scratch.clear()
@@ -94,6 +95,7 @@ fn complete(
   edit chosen: List<Int>,
   edit tries: Int,
 ) -> Bool? {
+  proved require max(first.entries_before, second.entries_before) <= pattern.size
   proved require begins_occurrence(host, pattern, chosen) and obeys(chosen, first, second)
   claim if result == true {
     is_occurrence(host, pattern, chosen) and obeys(chosen, first, second)
@@ -127,11 +129,14 @@ fn complete(
   }
 
   prove every positions: Sequence {
-    if is_occurrence(host, pattern, positions.items) {
-      positions.items[next] + pattern.size - next <= host.size
+    if is_occurrence(host, pattern, positions.items) and obeys(positions.items, first, second) {
+      positions.items[next] < to
     }
   } by {
     leaves_room(host, pattern, positions.items, next)
+    prove positions.items[pattern.size - 1] < host.size
+    prove next >= first.entries_before or positions.items[first.entries_before - 1] < first.site
+    prove next >= second.entries_before or positions.items[second.entries_before - 1] < second.site
   }
 
   tries -= max(to - from, 0)

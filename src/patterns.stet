@@ -58,6 +58,7 @@ fn parse_entries(word: Str) -> List<Int>? {
 pub fn PatternSet.basis(self) -> List<Pattern> {
   claim every host: Sequence { avoids(host.items, result) == avoids(host.items, @patterns) }
 
+  prove every pattern in @patterns { is_arrangement(pattern) } by { is_an_arrangement(pattern) }
   var basis = @patterns.filter(pattern => {
     not @patterns.any(other => other.size < pattern.size and occurrences.contains(pattern, other))
   })
