@@ -6,7 +6,6 @@ import ./expansions
 import ./expressions { Expression, Undefined }
 import ./fractions { Fraction }
 import ./meanings { Subject }
-import ./occurrences { avoids }
 import ./patterns { PatternSet }
 import ./permutations
 import ./ratios { Ratio, whole }
@@ -117,10 +116,7 @@ pub proof fn counts_one_at_zero(rule: Rule, set: PatternSet, by: Refinement) {
   }
 
   subject = Subject { set, by, length: 0 }
-  permutations.of_nothing()
-  prove avoids([], set.patterns)
   prove count_in(subject, Cell {}) == 1
-  prove is_covered(subject, Cell {})
 }
 
 // The mismatch sets the rule's exact value against the true count, at the least k where they

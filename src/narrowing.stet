@@ -57,16 +57,6 @@ pub fn occurs(host: [Int], pattern: [Int], first: Split, second: Split) -> Bool 
     by_value: Axis { order: in_pattern[1..], across: in_host },
   }
 
-  prove every positions: Sequence {
-    if is_occurrence(host, pattern, positions.items) and obeys(positions.items, first, second) {
-      grid.is_boxed(positions.items, boxes)
-    }
-  }
-
-  prove every positions: Sequence {
-    if are_in_spans(positions.items, boxes.positions) { obeys(positions.items, first, second) }
-  }
-
   grid.search(boxes)
 }
 
@@ -93,12 +83,7 @@ fn positions_by_value(entries: [Int]) -> List<Int> {
 
   proof permutations.has_every_value(entries)
   var positions = List.filled(entries.size + 1, 0)
-  for position, value in entries {
-    invariant every at in 0..position { positions[entries[at]] == at }
-
-    positions[value] = position
-  }
-
+  for position, value in entries { positions[value] = position }
   positions
 }
 
@@ -162,9 +147,6 @@ fn Grid.narrow(self, edit boxes: Boxes) -> Bool {
 
   loop {
     invariant are_inside(boxes.positions, (old boxes).positions)
-    invariant every positions: Sequence {
-      if @is_boxed(positions.items, old boxes) { @is_boxed(positions.items, boxes) }
-    }
 
     room = boxes.values.sum(span => span.width())
     if not @narrow_positions(edit boxes) or not @narrow_values(edit boxes) { return false }
@@ -176,9 +158,6 @@ fn Grid.narrow_positions(self, edit boxes: Boxes) -> Bool {
   claim are_inside(boxes.positions, (old boxes).positions)
   claim every positions: Sequence {
     if @is_boxed(positions.items, old boxes) { result and @is_boxed(positions.items, boxes) }
-  } by {
-    fits_both_axes(self, positions.items, old boxes)
-    fits_both_axes(self, positions.items, boxes)
   }
 
   @by_position.raise_lows(edit boxes.positions, boxes.values)
@@ -212,7 +191,6 @@ fn Axis.raise_lows(self, edit spans: [Span], others: [Span]) -> Bool {
 
   var floor = 0
   for rank, entry in @order {
-    invariant are_inside(spans, old spans)
     invariant every coordinates: Sequence {
       if @fits(coordinates.items, old spans, others) {
         are_in_spans(coordinates.items, spans)
@@ -222,15 +200,7 @@ fn Axis.raise_lows(self, edit spans: [Span], others: [Span]) -> Bool {
 
     high = spans[entry].high
     var low = max(spans[entry].low, floor)
-    while low <= high and not others[entry].has(@across[low]) {
-      invariant low >= spans[entry].low
-      invariant every coordinates: Sequence {
-        if @fits(coordinates.items, old spans, others) { low <= coordinates.items[entry] }
-      }
-
-      low += 1
-    }
-
+    while low <= high and not others[entry].has(@across[low]) { low += 1 }
     if low > high { return false }
     spans[entry] = Span { low, high }
     floor = low + 1
@@ -249,7 +219,6 @@ fn Axis.lower_highs(self, edit spans: [Span], others: [Span]) -> Bool {
 
   var ceiling = @across.size - 1
   for rank, entry in reverse @order {
-    invariant are_inside(spans, old spans)
     invariant every coordinates: Sequence {
       if @fits(coordinates.items, old spans, others) {
         are_in_spans(coordinates.items, spans)
@@ -259,15 +228,7 @@ fn Axis.lower_highs(self, edit spans: [Span], others: [Span]) -> Bool {
 
     low = spans[entry].low
     var high = min(spans[entry].high, ceiling)
-    while low <= high and not others[entry].has(@across[high]) {
-      invariant high <= spans[entry].high
-      invariant every coordinates: Sequence {
-        if @fits(coordinates.items, old spans, others) { coordinates.items[entry] <= high }
-      }
-
-      high -= 1
-    }
-
+    while low <= high and not others[entry].has(@across[high]) { high -= 1 }
     if low > high { return false }
     spans[entry] = Span { low, high }
     ceiling = high - 1

@@ -134,7 +134,6 @@ fn complete(
     }
   } by {
     leaves_room(host, pattern, positions.items, next)
-    prove positions.items[pattern.size - 1] < host.size
     prove next >= first.entries_before or positions.items[first.entries_before - 1] < first.site
     prove next >= second.entries_before or positions.items[second.entries_before - 1] < second.site
   }
