@@ -79,10 +79,28 @@ pub inline fn occurs(
   proved require max(first.entries_before, second.entries_before) <= pattern.size
   claim result == has_occurrence(host, pattern, first, second)
 
+  prove every positions: Sequence {
+    if is_occurrence(host, pattern, positions.items) and obeys(positions.items, first, second) {
+      not first.is_too_far_right(host, pattern) and not second.is_too_far_right(host, pattern)
+    }
+  } by {
+    fits_right_of(host, pattern, positions.items, first.entries_before)
+    fits_right_of(host, pattern, positions.items, second.entries_before)
+  }
+
+  if first.is_too_far_right(host, pattern) or second.is_too_far_right(host, pattern) {
+    return false
+  }
+
   scratch.clear()
-  var tries = 200 + 4 * host.size
+  var tries = 200 + host.size
   complete(host, pattern, first, second, edit scratch, edit tries)
     else narrowing.occurs(host, pattern, first, second)
+}
+
+// Whether the host has fewer entries right of the site than the occurrence needs there.
+inline fn Split.is_too_far_right(self, host: [Int], pattern: [Int]) -> Bool {
+  0 <= @entries_before < pattern.size and pattern.size - @entries_before > host.size - @site
 }
 
 // Tries to extend the chosen positions to an occurrence that obeys both splits. If there's none,

@@ -9,6 +9,16 @@ proof fn leaves_room(host: [Int], pattern: [Int], positions: [Int], at: Int) {
   if at + 1 < pattern.size { leaves_room(host, pattern, positions, at + 1) }
 }
 
+proof fn fits_right_of(host: [Int], pattern: [Int], positions: [Int], at: Int) {
+  require is_occurrence(host, pattern, positions)
+  claim if 0 <= at < pattern.size { positions[at] + pattern.size - at <= host.size }
+
+  if 0 <= at < pattern.size {
+    leaves_room(host, pattern, positions, at)
+    prove positions[pattern.size - 1] < host.size
+  }
+}
+
 pub proof fn exhibit(host: [Int], pattern: [Int], positions: [Int]) {
   require is_occurrence(host, pattern, positions)
   claim has_pattern(host, pattern)
