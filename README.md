@@ -12,7 +12,13 @@ Build it with `stet release -o out/avoid`.
 
 A set is written `132,4321` or `"Av(132, 4321)"`, and `"Av()"` forbids nothing. A pattern of ten or more entries has dots between them, as in `10.1.2.3.4.5.6.7.8.9`. `group` and `compare` take `--by` too.
 
-`-n` is the greatest length to compute, and is 10 by default. Every avoider is counted one by one, so the time grows with the counts: the 1.2 billion of Av(1324) at length 14 take about 10 seconds on four cores. A long pattern can be slow at lengths of 40 or more, even with few avoiders. `compare` and `check` stop counting for a claim soon after it fails, however large `-n` is. `check` then goes on to the next claim.
+`-n` is the greatest length to compute, and is 10 by default. Every avoider is counted one by one, so the time grows with the counts: the 1.2 billion of Av(1324) at length 14 take about 10 seconds on four cores. `compare` and `check` stop counting for a claim soon after it fails, however large `-n` is. `check` then goes on to the next claim.
+
+A class with a few hundred avoiders of each length usually takes a second or less, even with long patterns. Two kinds stay slow:
+- A class in which some avoider can take the next entry almost anywhere, at lengths in the hundreds. Doubling `-n` then takes about 16 times as long. `table 132,312,1234,2134 -n 400` takes about 20 seconds, though it ends with only 798.
+- A set with two very long patterns that each have many short runs, such as 60 and 200 entries in falling runs of up to four. Whatever `-n` is, it can take long to find out whether one contains the other.
+
+`compare` and `check` count a class again as they go further, so at long lengths they take about six times as long as `table`.
 
 An equality gets one of three answers:
 
@@ -131,8 +137,9 @@ Only tested:
 - Turning a generating function into a power series, or refusing it, which is done without looking at `-n`. Also that the recurrences used for a series' powers, quotients and square roots are the right ones.
 - The exit codes and the printed text, including each symmetry's name, each reason's wording and that fractions are in lowest terms. Each command's output is compared with a brute-force model on short permutations.
 - That a symmetry is found whenever one applies. If one were missed, the equality would just be said to agree through `-n`.
+- That small classes are counted quickly, on random ones and a few chosen ones, under every symmetry.
 - The order of the groups, and which earlier group each one is compared with, if any.
 
-As a check on the definitions, the counts are also compared with that model through length 7 or 8, along single branches to length 12, and with published counts.
+As a check on the definitions, the counts are also compared with that model through length 7 or 8, along single branches to length 12, for small classes through length 20, and with published counts.
 
 Checked at run time: counts are 64-bit, and an overflow stops the program. So would a remainder in reducing a fraction or working out `binom`.
