@@ -84,6 +84,7 @@ pub inline fn occurs(
       not first.is_too_far_right(host, pattern) and not second.is_too_far_right(host, pattern)
     }
   } by {
+    // For each split, the first entry that's right of it leaves room for the rest.
     fits_right_of(host, pattern, positions.items, first.entries_before)
     fits_right_of(host, pattern, positions.items, second.entries_before)
   }

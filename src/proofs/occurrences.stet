@@ -13,10 +13,7 @@ proof fn fits_right_of(host: [Int], pattern: [Int], positions: [Int], at: Int) {
   require is_occurrence(host, pattern, positions)
   claim if 0 <= at < pattern.size { positions[at] + pattern.size - at <= host.size }
 
-  if 0 <= at < pattern.size {
-    leaves_room(host, pattern, positions, at)
-    prove positions[pattern.size - 1] < host.size
-  }
+  if 0 <= at < pattern.size { leaves_room(host, pattern, positions, at) }
 }
 
 pub proof fn exhibit(host: [Int], pattern: [Int], positions: [Int]) {
