@@ -2,20 +2,31 @@
 import server/scenarios { CommandResult, run_command }
 import ./model
 
-fn expect_run(arguments: Str, expected: CommandResult, input: [u8] = []) {
-  scenarios.run(main, autostart: false, () => { expect run_command(arguments, input) == expected })
-}
+// Takes the steps on a new machine that has the program.
+fn on_machine(steps: fn()) { scenarios.run(main, autostart: false, steps) }
 
 fn expect_output(arguments: Str, exit_code: u8, lines: Str) {
-  expect_run(arguments, CommandResult { exit_code, stdout: "{lines}\n" })
+  expect_findings(arguments, "", exit_code, lines)
 }
 
+// The claims are given on standard input.
 fn expect_findings(arguments: Str, claims: Str, exit_code: u8, lines: Str) {
   expect_run(arguments, CommandResult { exit_code, stdout: "{lines}\n" }, claims)
 }
 
+// The claims are in draft.txt.
+fn expect_findings_in_file(arguments: Str, claims: [u8], exit_code: u8, lines: Str) {
+  scenarios.run(main, autostart: false, files: [("draft.txt", claims)], () => {
+    expect run_command(arguments) == CommandResult { exit_code, stdout: "{lines}\n" }
+  })
+}
+
 fn expect_refusal(arguments: Str, message: Str, input: [u8] = []) {
   expect_run(arguments, CommandResult { exit_code: 2, stderr: "avoid: {message}\n" }, input)
+}
+
+fn expect_run(arguments: Str, expected: CommandResult, input: [u8]) {
+  on_machine(() => { expect run_command(arguments, input) == expected })
 }
 
 test "table prints each set's plain counts" with scenarios {
@@ -149,7 +160,7 @@ test "group uses the statistic that's asked for" with scenarios {
 const example_draft: [u8] = embed "../examples/draft.txt"
 
 test "check gives a finding for each claim in the example draft" with scenarios {
-  stdout = """
+  expect_findings_in_file("check draft.txt -n 8", example_draft, 1, """
     line 2: Av(132): the claimed values are right, the last at length 7
     line 3: Av(1324): FAILS at length 7: claimed 2761, counted 2762
     line 6: Av(132) = Av(213) by descents: holds at every length, by reversal and complement
@@ -159,55 +170,47 @@ test "check gives a finding for each claim in the example draft" with scenarios 
     line 15: Av(1324) by inversions: UNCHECKED from length 12, with no failure before it (needs --through 12)
     line 20: Av(123) by descents and inversions: the claimed values are right, the last at length 3
     8 claims: 3 failed, 1 with unchecked values
-
-    """
-
-  scenarios.run(main, autostart: false, files: [("draft.txt", example_draft)], () => {
-    expect run_command("check draft.txt -n 8") == CommandResult { exit_code: 1, stdout }
-  })
+    """)
 }
 
 test "check exits with 3 until it has counted far enough" with scenarios {
-  scenarios.run(main, autostart: false, () => {
-    expect run_command("check - -n 3", "Av(132) = 1, 2, 5, 14").exit_code == 3
-    expect run_command("check - -n 4", "Av(132) = 1, 2, 5, 14").exit_code == 0
-  })
+  claims = "Av(132) = 1, 2, 5, 14"
+  expect_findings("check - -n 3", claims, 3, """
+    line 1: Av(132): UNCHECKED from length 4, with no failure before it (needs --through 4)
+    1 claim: 0 failed, 1 with unchecked values
+    """)
+  expect_findings("check - -n 4", claims, 0, """
+    line 1: Av(132): the claimed values are right, the last at length 4
+    1 claim: 0 failed, 0 with unchecked values
+    """)
 }
 
 test "check asks for the length that would cover every unchecked row" with scenarios {
-  stdout = """
+  claims = "Av(132):\n5: 42\n6: 132\n4: 14\n2: 2"
+  expect_findings("check - -n 3", claims, 3, """
     line 1: Av(132): UNCHECKED from length 4, with no failure before it (needs --through 6)
     1 claim: 0 failed, 1 with unchecked values
-
-    """
-
-  claims = "Av(132):\n5: 42\n6: 132\n4: 14\n2: 2"
-  scenarios.run(main, autostart: false, () => {
-    expect run_command("check - -n 3", claims) == CommandResult { exit_code: 3, stdout }
-    expect run_command("check - --through 6", claims).exit_code == 0
-  })
+    """)
+  expect_findings("check - --through 6", claims, 0, """
+    line 1: Av(132): the claimed values are right, the last at length 6
+    1 claim: 0 failed, 0 with unchecked values
+    """)
 }
 
 test "check names both statistics of a wrong cell in a joint table" with scenarios {
-  stdout = """
+  expect_findings("check -", "Av(123) by both:\n3, 1: 0 2 3", 1, """
     line 1: Av(123) by descents and inversions: FAILS at length 3 with 1 descent and 2 inversions: claimed 3, counted 2
     1 claim: 1 failed, 0 with unchecked values
-
-    """
-
-  expect_run("check -", CommandResult { exit_code: 1, stdout }, "Av(123) by both:\n3, 1: 0 2 3")
+    """)
 }
 
 test "a comment doesn't hide the false claim on the next line" with scenarios {
-  stdout = """
+  claims = "Av(132) = 1, 2, 5  # Catalan{each("\r", "\u{2028}")}Av(123) = Av(12)"
+  expect_findings("check -", claims, 1, """
     line 1: Av(132): the claimed values are right, the last at length 3
     line 2: Av(123) = Av(12): FAILS at length 2: 2 against 1
     2 claims: 1 failed, 0 with unchecked values
-
-    """
-
-  claims = "Av(132) = 1, 2, 5  # Catalan{each("\r", "\u{2028}")}Av(123) = Av(12)"
-  expect_run("check -", CommandResult { exit_code: 1, stdout }, claims)
+    """)
 }
 
 test "a form feed or a vertical tab ends a comment, and changes no line's number" with scenarios {
@@ -554,7 +557,7 @@ test "a bad set is refused before anything is counted" with scenarios {
 
 test "a bad command line exits with 2" with scenarios {
   arguments = each("", "table", "table 132 -n 0", "table 132 -n -1", "table 132 --by peaks")
-  scenarios.run(main, autostart: false, () => {
+  on_machine(() => {
     ended = run_command(arguments)
     expect ended.exit_code == 2 and ended.stdout == ""
   })
@@ -592,7 +595,7 @@ fn read_rows(printed: Str, by: Refinement) -> List<model.Row> {
 
 test "table prints the model's counts" (seed: u64, by: Refinement) with scenarios {
   set = model.random_set(seed)
-  scenarios.run(main, autostart: false, () => {
+  on_machine(() => {
     ended = run_command("table '{set}' --by {by.name} -n 5")
     expect ended.exit_code == 0 and read_rows(ended.stdout, by) == model.rows(set, by, 5)
   })
@@ -601,7 +604,7 @@ test "table prints the model's counts" (seed: u64, by: Refinement) with scenario
 // Compare, group and check each have to part two sets where the model does.
 fn expect_model_parting(left: PatternSet, right: PatternSet, by: Refinement, through: Int) {
   parting = model.first_differing_length(left, right, by, through)
-  scenarios.run(main, autostart: false, () => {
+  on_machine(() => {
     compared = run_command("compare '{left}' '{right}' --by {by.name} -n {through}")
     checked = run_command("check - -n {through}", "{left} = {right} by {by.name}")
     grouped = run_command("group '{left}' '{right}' --by {by.name} -n {through}").stdout
@@ -648,7 +651,7 @@ fn chain_finding(sets: [PatternSet], by: Refinement, through: Int, alone: [Text]
 test "a random chain is judged as its links are" (seed: u64, by: Refinement) with scenarios {
   (sets, through) = (model.random_chain(seed), 3 + Int(seed % 3))
   options = "--by {by.name} -n {through}"
-  scenarios.run(main, autostart: false, () => {
+  on_machine(() => {
     links = List.filled_by(
       sets.size - 1,
       i => run_command("compare '{sets[i]}' '{sets[i + 1]}' {options}"),
@@ -691,7 +694,7 @@ test "check accepts the model's table, and finds a slip in any cell" (
   (length, at) = (wrong.length, Int(column) % wrong.counts.size)
   counted = wrong.counts[at]
   wrong.counts[at] += 1
-  scenarios.run(main, autostart: false, () => {
+  on_machine(() => {
     expect run_command("check - -n 5", draft_of(set, by, rows)).exit_code == 0
 
     ended = run_command("check - -n 5", draft_of(set, by, slipped))
