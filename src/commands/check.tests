@@ -18,6 +18,28 @@ test "check gives a finding for each claim in the example draft" with scenarios 
     """)
 }
 
+test "check takes equalities and tables together, with their rows in any order" with scenarios {
+  claims = """
+    Av(231,2341) by length = Av(312) by inversions
+    Av(1342) = Av(1423) by descents
+    Av(123) by both:
+      4, 2: 0 0 1 3 4 3
+      0, 0: 1
+    Av(1324) by inversions:
+      9: 1 2 5 ...
+      6: 1, 2, 5, 10, 20, 32, ...
+      7: 1 2 5 ...
+    """
+
+  expect_findings_in_file("check draft.txt -n 6", claims, 3, """
+    line 1: Av(231, 2341) = Av(312) by inversions: holds at every length, by inverse
+    line 2: Av(1342) = Av(1423) by descents: agrees through length 6, and isn't proved beyond it
+    line 3: Av(123) by descents and inversions: the claimed values are right, the last at length 4
+    line 6: Av(1324) by inversions: UNCHECKED from length 7, with no failure before it (needs --through 9)
+    4 claims: 0 failed, 1 with unchecked values
+    """)
+}
+
 test "check exits with 3 until it has counted far enough" with scenarios {
   claims = "Av(132) = 1, 2, 5, 14"
   expect_findings("check - -n 3", claims, 3, """
@@ -123,6 +145,14 @@ test "check reaches long lengths in small classes" with scenarios {
 
 test "a draft that can't be read is refused before any claim is checked" with scenarios {
   expect_refusal("check -", `line 2: "x" isn't a count`, "Av(12) = 1\nAv(21) = x")
+}
+
+test "whatever follows a lone = is read as counts, unless it starts with Av" with scenarios {
+  expect_refusal(
+    "check -",
+    `line 3: "binom(n" isn't a count`,
+    "Av(132) = Av(213)\nAv(132) = 213\nAv(132) = binom(n, 2)\n",
+  )
 }
 
 test "a missing draft is refused" with scenarios {

@@ -66,3 +66,16 @@ test "a mistake in a chain is refused, with its line" with scenarios {
     "Av(123) = Av(321) = Av(132)\nAv(123) = Av(132) =\n",
   )
 }
+
+test "a pair and a longer chain each have their own rule for an early \"by\"" with scenarios {
+  expect_refusal(
+    "check -",
+    `line 2: "by" goes after the second set, or in a heading that ends with :`,
+    "Av(132) = 1, 2, 5\nAv(132) by descents = Av(213)\n",
+  )
+  expect_refusal(
+    "check -",
+    `line 2: "by" goes after a chain's last set`,
+    "Av(132) by length = Av(213)\nAv(132) by length = Av(213) = Av(231)\n",
+  )
+}

@@ -37,3 +37,19 @@ test "group uses the statistic that's asked for" with scenarios {
         Av(231) = Av(312) at every length, by inverse
     """)
 }
+
+test "group takes sets of several patterns, and a class that runs out" with scenarios {
+  expect_output("group 123,132 132,213 123,231 132,321 231,312 123,321 -n 6", 0, """
+    Group 1, with totals 1, 2, 4, 8, 16, 32
+      Av(123, 132)
+      Av(132, 213) agrees with Av(123, 132) through length 6
+        Av(132, 213) = Av(231, 312) at every length, by reversal
+
+    Group 2, with totals 1, 2, 4, 7, 11, 16
+      Av(123, 231) first differs from Av(123, 132) at length 4: 7 against 8
+        Av(123, 231) = Av(132, 321) at every length, by reversal
+
+    Group 3, with totals 1, 2, 4, 4, 0, 0
+      Av(123, 321) first differs from Av(123, 132) at length 4: 4 against 8
+    """)
+}
