@@ -1,11 +1,9 @@
-import scan
 import ./patterns
+import ./sample_expressions { read_expression }
 
 // The value at n = 4 and k = 1, for Av(132) by descents, whose earlier rows are 1; 1; 1 1; 1 3 1.
 fn value(text: Str) -> Text? {
-  var input = scan.new(text)
-  expression = expressions.read(edit input, :refined_formula)
-  input.expect_end()
+  expression = read_expression(text, :refined_formula)
   earlier = tables.tabulate(patterns.parse_set("132"), :descents, 3)
   letters = [Integer.from_int(4), Integer.from_int(1)]
   found = evaluate(expression, letters, earlier) catch _ { return none }

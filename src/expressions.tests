@@ -1,9 +1,4 @@
-fn parse(text: Str, kind: Kind = :plain_formula) -> Expression {
-  var input = scan.new(text)
-  expression = read(edit input, kind)
-  input.expect_end()
-  expression
-}
+import ./sample_expressions { read_expression }
 
 test "operators bind as usual" {
   (bare, bracketed) = each(
@@ -20,20 +15,20 @@ test "operators bind as usual" {
     (" + binom ( n ,\t2 ) ! ", "(binom(n,2))!"),
   )
 
-  expect parse(bare) == parse(bracketed)
+  expect read_expression(bare) == read_expression(bracketed)
 }
 
 test "a sum's letter comes after those that are in use" {
-  expect parse("sum(i, n, k, sum(x, i, i, x))", :refined_formula)
+  expect read_expression("sum(i, n, k, sum(x, i, i, x))", :refined_formula)
     == :sum(:letter(0), :letter(1), :sum(:letter(2), :letter(2), :letter(3)))
 }
 
 test "a number may be of any length" {
-  expect parse("1" + "0".repeat(6000)) == :number(Integer.from_int(10).pow(6000))
+  expect read_expression("1" + "0".repeat(6000)) == :number(Integer.from_int(10).pow(6000))
 }
 
 fn refusal(text: Str, kind: Kind) -> Text? {
-  _ = parse(text, kind) catch e { return e.message }
+  _ = read_expression(text, kind) catch e { return e.message }
   none
 }
 

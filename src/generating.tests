@@ -1,12 +1,7 @@
 import random
-import scan
+import ./sample_expressions { read_expression }
 
-fn series_of(text: Str) -> Series {
-  var input = scan.new(text)
-  function = expressions.read(edit input, :generating_function)
-  input.expect_end()
-  to_series(function)
-}
+fn series_of(text: Str) -> Series { to_series(read_expression(text, :generating_function)) }
 
 // The coefficients through x^4, or the reason for a refusal.
 fn expansion(text: Str) -> Text {
