@@ -33,8 +33,8 @@ test "the empty set, a finite class and a redundant set grow the model's avoider
 // Whole levels are too large for the model past length 8, so this follows one branch. It begins
 // with the pattern's own ancestors, since a random branch would seldom come near a long pattern.
 test "a long pattern closes the model's sites, down to length 12" (seed: u64) {
-  var rng = random.new(seed), pattern = List.filled_by(5 + rng.below(6), i => i + 1)
-  rng.shuffle(edit pattern)
+  var rng = random.new(seed)
+  pattern = model.random_permutation(edit rng, 5 + rng.below(6))
   tree = Tree(PatternSet { patterns: [pattern] })
   var avoider = tree.root
   for largest in 1..=12 {

@@ -94,6 +94,12 @@ pub fn image(permutation: [Int], number: Int) -> List<Int> {
   if number >= 4 { complement(moved) } else { moved }
 }
 
+pub fn random_permutation(edit rng: random.Rng, length: Int) -> List<Int> {
+  var entries = List.filled_by(length, i => i + 1)
+  rng.shuffle(edit entries)
+  entries
+}
+
 // An image of Av(132, 321) or of Av(123, 231), which grow as the square of the length, with one or
 // two of its own avoiders forbidden too. Those are three runs, and have up to 14 entries.
 pub fn random_small_class(seed: u64) -> PatternSet {
@@ -126,9 +132,7 @@ pub fn random_set(seed: u64) -> PatternSet {
   var rng = random.new(seed), patterns = List<Pattern>()
   for _ in 0..=rng.below(4) {
     length = if rng.below(10) == 0 { 1 + rng.below(6) } else { 3 + rng.below(3) }
-    var entries = List.filled_by(length, i => i + 1)
-    rng.shuffle(edit entries)
-    patterns.push(entries)
+    patterns.push(random_permutation(edit rng, length))
   }
 
   PatternSet { patterns }

@@ -11,15 +11,10 @@ test "every short pattern is found in just the hosts where the model finds it" {
   }
 }
 
-fn shuffled(edit rng: random.Rng, size: Int) -> List<Int> {
-  var entries = List.filled_by(size, i => i + 1)
-  rng.shuffle(edit entries)
-  entries
-}
-
 test "an occurrence is found exactly when some subsequence obeys both splits" (seed: u64) {
   var rng = random.new(seed)
-  (host, pattern) = (shuffled(edit rng, 10), shuffled(edit rng, 2 + rng.below(4)))
+  host = model.random_permutation(edit rng, 10)
+  pattern = model.random_permutation(edit rng, 2 + rng.below(4))
   var found = List<List<Int>>()
   for subset in 0..(1 << host.size) {
     positions = List.filled_by(host.size, at => at).filter(at => (subset >> at) & 1 == 1)
