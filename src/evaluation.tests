@@ -1,14 +1,14 @@
 import ./patterns
-import ./sample_expressions { read_expression }
+import ./sample_expressions { read_expression, undefined_parts }
 
-// The value at n = 4 and k = 1, for Av(132) by descents, whose earlier rows are 1; 1; 1 1; 1 3 1.
-fn value(text: Str) -> Text? {
-  expression = read_expression(text, :refined_formula)
-  earlier = tables.tabulate(patterns.parse_set("132"), :descents, 3)
-  letters = [Integer.from_int(4), Integer.from_int(1)]
-  found = evaluate(expression, letters, earlier) catch _ { return none }
-  "{found}"
+// `a` stands for the counts of Av(132) by descents, whose first rows are 1; 1; 1 1; 1 3 1.
+fn evaluate_at(text: Str, n: Size, k: Size) -> Fraction {
+  earlier = tables.tabulate(patterns.parse_set("132"), :descents, n - 1)
+  letters = [Integer.from_int(n), Integer.from_int(k)]
+  evaluate(read_expression(text, :refined_formula), letters, earlier)
 }
+
+fn value(text: Str) -> Text { "{evaluate_at(text, n: 4, k: 1)}" }
 
 test value {
   "-2^2"                               => "-4"
@@ -31,25 +31,8 @@ test value {
   "a(3,-1)+a(3,3)+a(3,2^64+1)"         => "0"
 }
 
-test "one undefined part makes the whole undefined" {
-  part = each(
-    "1/0",
-    "0^-1",
-    "(-1)!",
-    "(1/2)!",
-    "4^(1/2)",
-    "1^(1/2)",
-    "binom(1/2,-1)",
-    "binom(-1,1/2)",
-    "sum(i,1/2,0,1)",
-    "sum(i,1,1/2,1)",
-    "sum(i,0,n,1/(n-i))",
-    "a(n,0)",
-    "a(n,-1)",
-    "a(-1,0)",
-    "a(2^64,0)",
-    "a(1/2,0)",
-    "a(1,-1/2)",
-  )
-  expect value(each("#", "0*#", "(#)^0", "binom(-1,#)").replace("#", part)) is none
+test "one undefined part makes the whole undefined, for that part's reason" {
+  sample = each(undefined_parts)
+  text = each("#", "0*#", "(#)^0", "binom(-1,#)").replace("#", each(sample.parts))
+  expect evaluate_at(text, n: 3, k: 0) fails Undefined(why) and why == sample.why
 }

@@ -2,6 +2,7 @@ import random
 import ./draft
 import ./groups
 import ./model
+import ./sample_expressions { undefined_parts }
 
 // Does to a permutation what a printed proof says, a word at a time, as a reader would.
 fn follow(proof: Str, permutation: [Int]) -> List<Int> {
@@ -31,20 +32,6 @@ test "thousands of groups are told apart, and each later one says where it parts
   expect groups_text(found, :both).count("first differs from") == 19_777
 }
 
-// Each reason, with parts that are undefined for it alone at n = 3 and k = 0.
-const undefined_parts: List<(Text, List<Text>)> = [
-  ("division by zero", ["1/k", "k/(n-3)", "k^-1", "k^(-2^64)", "sum(z,0,n,1/(n-z))"]),
-  ("the factorial of a negative number", ["(2-n)!", "(-2^64)!", "sum(z,0,4,(n-z)!)"]),
-  ("a count at a length outside 0 to n-1", ["a(n,0)", "a(n,-1)", "a(-1,k)", "a(2^64,k)"]),
-  (
-    "a fraction where an integer is needed",
-    [
-      "(n/2)!", "4^(n/2)", "k^(1/2)", "2^(-1/2)", "binom(1/2,-1)", "binom(-1,1/2)",
-      "sum(z,1/2,0,1)", "sum(z,1,1/2,1)", "a(1/2,k)", "a(1,-1/2)",
-    ],
-  ),
-]
-
 // Every place that a part can stand in. Nothing else in them is undefined, and ? is a new letter.
 const surroundings: List<Text> = [
   "-(#)", "(#)!", "(#)+1", "1-(#)", "0*(#)", "(#)/2", "1/(#)", "(#)^0", "2^(#)", "binom(#,1)",
@@ -57,19 +44,19 @@ fn any_of(edit rng: random.Rng, texts: [Text]) -> Text {
 
 test "the reason for an undefined value is that of the part which is undefined" (seed: u64) {
   var rng = random.new(seed)
-  for (reason, parts) in undefined_parts {
-    var text = any_of(edit rng, parts)
+  for sample in undefined_parts {
+    var text = any_of(edit rng, sample.parts)
     for letter in ["p", "q", "r"][..rng.below(4)] {
       text = any_of(edit rng, surroundings).replace("?", letter).replace("#", text)
     }
 
     // An empty sum's term isn't worked out, so what's wrong with it is no reason.
-    unused = any_of(edit rng, undefined_parts.flat_map(((_, others)) => others))
+    unused = any_of(edit rng, undefined_parts.flat_map(other => other.parts))
     claimed =
       draft.parse("Av(12) by descents has a(n,k) = sum(y,1,0,{unused}) + {text} for n >= 3")[0]
     :formula(formula) = claimed.equals else panic("a formula")
     verdict = formulas.check(claimed.set, claimed.by, formula, 4)
     expect formula_text(claimed.set, claimed.by, formula, verdict).cut(':').1
-      == " FAILS at length 3 with 0 descents: claimed an undefined value ({reason}), counted 0"
+      == " FAILS at length 3 with 0 descents: claimed an undefined value ({sample.wording}), counted 0"
   }
 }
