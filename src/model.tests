@@ -152,8 +152,8 @@ pub fn sets_of(size: Int, patterns: [List<Int>]) -> List<PatternSet> {
 }
 
 // The statistics of a permutation that a refinement asks about.
-pub fn statistics(permutation: [Int], refinement: Refinement) -> List<Int> {
-  match refinement {
+pub fn statistics(permutation: [Int], by: Refinement) -> List<Int> {
+  match by {
     :length => []
     :descents => [descents(permutation)]
     :inversions => [inversions(permutation)]
@@ -162,8 +162,8 @@ pub fn statistics(permutation: [Int], refinement: Refinement) -> List<Int> {
 }
 
 // Two sets have the same table at a length exactly when these lists are equal.
-pub fn distribution(set: PatternSet, refinement: Refinement, length: Int) -> List<List<Int>> {
-  avoiders(set, length).map(each => statistics(each, refinement)).sorted()
+pub fn distribution(set: PatternSet, by: Refinement, length: Int) -> List<List<Int>> {
+  avoiders(set, length).map(each => statistics(each, by)).sorted()
 }
 
 pub fn first_differing_length(a: PatternSet, b: PatternSet, by: Refinement, through: Int) -> Int? {

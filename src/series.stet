@@ -30,9 +30,9 @@ pub fn Series.coefficients(self, count: Size) -> List<Fraction> {
     :constant(value) => [copy value] + zeros(count - 1)
     :shifted(inner, places) => {
       if places.compare(Integer.from_int(count)) >= 0 { return zeros(count) }
-      by = places.to_int() else panic("no series has that many terms to drop")
-      terms = inner.coefficients(count - by)
-      if by >= 0 { zeros(by) + terms } else { copy terms[-by..] }
+      shift = places.to_int() else panic("no series has that many terms to drop")
+      terms = inner.coefficients(count - shift)
+      if shift >= 0 { zeros(shift) + terms } else { copy terms[-shift..] }
     }
     :negation(inner) => inner.coefficients(count).map(term => term.neg())
     :sum(left, right) => add(left.coefficients(count), right.coefficients(count))

@@ -83,11 +83,11 @@ pub fn Symmetry.apply(self, pattern: Pattern) -> Pattern {
 
 // Reversal and complement each turn descents into ascents and inversions into non-inversions, so it
 // takes both or neither. The inverse keeps inversions but not descents: 2413 has one, and 3142 two.
-pub fn Symmetry.keeps(self, refinement: Refinement) -> Bool {
-  claim if result { @preserves(refinement) }
+pub fn Symmetry.keeps(self, by: Refinement) -> Bool {
+  claim if result { @preserves(by) }
 
-  proof what_is_preserved(self, refinement)
-  match refinement {
+  proof what_is_preserved(self, by)
+  match by {
     :length => true
     :inversions => @reverses == @complements
     :descents | :both => @reverses == @complements and not @inverts
@@ -106,16 +106,16 @@ pub fn Symmetry.maps(self, from: PatternSet, to: PatternSet) -> Bool {
 }
 
 // The simplest symmetry which proves that two sets have the same table at every length.
-pub fn find_proof(from: PatternSet, to: PatternSet, refinement: Refinement) -> Symmetry? {
-  claim if result is some(symmetry) { symmetry.keeps(refinement) and symmetry.maps(from, to) }
-  claim if result is some(symmetry) { symmetry.proves(from, to, refinement) }
+pub fn find_proof(from: PatternSet, to: PatternSet, by: Refinement) -> Symmetry? {
+  claim if result is some(symmetry) { symmetry.keeps(by) and symmetry.maps(from, to) }
+  claim if result is some(symmetry) { symmetry.proves(from, to, by) }
   claim if result is none {
-    every symmetry in Symmetry.all { not (symmetry.keeps(refinement) and symmetry.maps(from, to)) }
+    every symmetry in Symmetry.all { not (symmetry.keeps(by) and symmetry.maps(from, to)) }
   }
 
   for symmetry in Symmetry.all {
-    if symmetry.keeps(refinement) and symmetry.maps(from, to) {
-      proof is_a_proof(symmetry, from, to, refinement)
+    if symmetry.keeps(by) and symmetry.maps(from, to) {
+      proof is_a_proof(symmetry, from, to, by)
       return symmetry
     }
   }
@@ -125,9 +125,9 @@ pub fn find_proof(from: PatternSet, to: PatternSet, refinement: Refinement) -> S
 
 // A key that two sets share exactly when `find_proof` ties them. That's so because the symmetries
 // which keep a statistic include each other's inverses and combinations.
-pub fn least_image(set: PatternSet, refinement: Refinement) -> List<Pattern> {
+pub fn least_image(set: PatternSet, by: Refinement) -> List<Pattern> {
   basis = set.basis()
-  keeping = Symmetry.all.filter(symmetry => symmetry.keeps(refinement))
+  keeping = Symmetry.all.filter(symmetry => symmetry.keeps(by))
   keeping.map(symmetry => basis.map(pattern => symmetry.apply(pattern)).sorted()).min()
     else panic("the identity keeps every statistic")
 }

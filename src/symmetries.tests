@@ -15,12 +15,12 @@ test image {
 
 test "a symmetry is said to keep a statistic exactly when it changes no permutation's" {
   symmetry = each(Symmetry.all)
-  refinement = each(Refinement.all)
+  by = each(Refinement.all)
   changes_none = model.permutations(6).all(each => {
-    model.statistics(symmetry.apply(each), refinement) == model.statistics(each, refinement)
+    model.statistics(symmetry.apply(each), by) == model.statistics(each, by)
   })
 
-  expect symmetry.keeps(refinement) == changes_none
+  expect symmetry.keeps(by) == changes_none
 }
 
 test "a symmetry maps a set's avoiders onto its image's" (seed: u64, symmetry: Symmetry) {
@@ -30,9 +30,9 @@ test "a symmetry maps a set's avoiders onto its image's" (seed: u64, symmetry: S
   expect find_proof(from, to, :length) is not none
 
   // The harm would be a proof of something false.
-  for refinement in Refinement.all {
-    if find_proof(from, to, refinement) is none { continue }
-    expect model.distribution(from, refinement, 6) == model.distribution(to, refinement, 6)
+  for by in Refinement.all {
+    if find_proof(from, to, by) is none { continue }
+    expect model.distribution(from, by, 6) == model.distribution(to, by, 6)
   }
 }
 
@@ -53,8 +53,8 @@ test "two sets have the same least image exactly when a symmetry ties them" (a: 
   }
 }
 
-fn proof_between(from: Str, to: Str, refinement: Refinement) -> Symmetry? {
-  find_proof(patterns.parse_set(from), patterns.parse_set(to), refinement)
+fn proof_between(from: Str, to: Str, by: Refinement) -> Symmetry? {
+  find_proof(patterns.parse_set(from), patterns.parse_set(to), by)
 }
 
 test proof_between {

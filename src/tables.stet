@@ -37,19 +37,17 @@ pub proof fn is_stored_one_way(left: Breakdown, right: Breakdown) {
   }
 }
 
-pub fn Breakdown.new(tally: Tally, refinement: Refinement) -> Breakdown {
+pub fn Breakdown.new(tally: Tally, by: Refinement) -> Breakdown {
   spec entries = tally.counts.entry_list()
   claim result.total == tally.total
-  claim every cell: Cell { result.count(cell) == belonging(entries, refinement, cell) }
+  claim every cell: Cell { result.count(cell) == belonging(entries, by, cell) }
 
   var rows = List<List<Int>>()
   for done, next in tally.counts.entry_list() {
     invariant rows.sum(row => row.sum()) == entries[..done].sum(entry => entry.value)
-    invariant every cell: Cell {
-      count_in(rows, cell) == belonging(entries[..done], refinement, cell)
-    }
+    invariant every cell: Cell { count_in(rows, cell) == belonging(entries[..done], by, cell) }
 
-    add(edit rows, refinement.cell(next.key), next.value)
+    add(edit rows, by.cell(next.key), next.value)
   }
 
   Breakdown { total: tally.total, rows }
@@ -92,12 +90,12 @@ pub spec fn is_true_table(table: Table, set: PatternSet, by: Refinement) -> Bool
   }
 }
 
-pub fn refine(tallies: [Tally], refinement: Refinement) -> Table {
+pub fn refine(tallies: [Tally], by: Refinement) -> Table {
   claim result.size == tallies.size
   claim every length in 0..result.size {
     result[length].total == tallied(tallies, Place { length, by: :length, cell: Cell {} })
       and every cell: Cell {
-        result[length].count(cell) == tallied(tallies, Place { length, by: refinement, cell })
+        result[length].count(cell) == tallied(tallies, Place { length, by, cell })
       }
   }
 
@@ -105,18 +103,18 @@ pub fn refine(tallies: [Tally], refinement: Refinement) -> Table {
     tallies[length].total == tallied(tallies, Place { length, by: :length, cell: Cell {} })
   }
 
-  tallies.map(tally => Breakdown(tally, refinement))
+  tallies.map(tally => Breakdown(tally, by))
 }
 
-pub fn tabulate(set: PatternSet, refinement: Refinement, through: Size) -> Table {
-  claim result.size == through + 1 and is_true_table(result, set, refinement)
+pub fn tabulate(set: PatternSet, by: Refinement, through: Size) -> Table {
+  claim result.size == through + 1 and is_true_table(result, set, by)
 
   // The total that's printed beside a refined row is the plain count.
   claim every length in 0..=through {
     result[length].total == true_count(set.patterns, Place { length, by: :length, cell: Cell {} })
   }
 
-  refine(census.count(set, through), refinement)
+  refine(census.count(set, through), by)
 }
 
 // The next length to count to, in a search for the first failure. Only slowly growing classes get

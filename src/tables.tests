@@ -1,5 +1,5 @@
-fn rows_at(set: Str, refinement: Refinement, length: Size) -> List<List<Int>> {
-  tabulate(patterns.parse_set(set), refinement, length)[length].rows
+fn rows_at(set: Str, by: Refinement, length: Size) -> List<List<Int>> {
+  tabulate(patterns.parse_set(set), by, length)[length].rows
 }
 
 test rows_at {
