@@ -17,8 +17,9 @@ pub data Formula { rule: Rule, ending: Integer? } where ending?.negative != true
 pub type Rule = value_of(Expression) | coefficient_of(Series)
 
 // The first length in the formula's range. Authors count the empty permutation or leave it out, so
-// with no ending a constant term of 1 or 0 isn't judged. Any other is.
-pub fn Formula.start(self) -> Integer {
+// with no ending a constant term of 1 or 0 isn't judged. Any other is. Finding out which it is
+// takes expanding the series.
+pub fn Formula.work_out_start(self) -> Integer {
   claim result.value()
     == if @ending is some(length) {
       length.value()
@@ -134,33 +135,31 @@ pub spec fn refutes(found: Mismatch, rule: Rule, set: PatternSet, by: Refinement
 pub fn check(set: PatternSet, by: Refinement, formula: Formula, through: Size) -> Verdict {
   require by is not :both
 
+  spec first_length = formula.work_out_start().value()
+
   // A formula is said to agree only where its exact value is the true count.
   claim if result is :agrees_through(n) {
     n == through
-      and formula.start().value() <= n
-      and every length in formula.start().value()..=n { holds_at(formula.rule, set, by, length) }
+      and first_length <= n
+      and every length in first_length..=n { holds_at(formula.rule, set, by, length) }
   }
 
   // A failure is real and within the formula's range, and there's none at a smaller length there.
   claim if result is :wrong(found) {
-    formula.start().value() <= found.length <= through
+    first_length <= found.length <= through
       and refutes(found, formula.rule, set, by)
       and not holds_at(formula.rule, set, by, found.length)
-      and every length in formula.start().value()..found.length {
-        holds_at(formula.rule, set, by, length)
-      }
+      and every length in first_length..found.length { holds_at(formula.rule, set, by, length) }
   }
 
-  claim (result is :unchecked) == (formula.start().value() > through)
+  claim (result is :unchecked) == (first_length > through)
 
   // She never waits for a count that goes more than a sixteenth past a failure.
   claim before tables.tabulate(_, _, counted) {
-    every n in formula.start().value()..counted {
-      counted <= n + n / 16 or holds_at(formula.rule, set, by, n)
-    }
+    every n in first_length..counted { counted <= n + n / 16 or holds_at(formula.rule, set, by, n) }
   }
 
-  start = formula.start().to_int() else return :unchecked
+  start = formula.work_out_start().to_int() else return :unchecked
   if start > through { return :unchecked }
 
   var first: Size = start, last: Size = start

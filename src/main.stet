@@ -126,7 +126,7 @@ fn judge_values(set: PatternSet, rows: [values.ClaimedRow], options: Options) ->
 fn judge_formula(set: PatternSet, formula: Formula, options: Options) -> (Outcome, Text) {
   // A formula passes exactly when its range starts within that length and it's true through it,
   // and fails exactly when it's false or undefined there.
-  spec start = formula.start().value()
+  spec start = formula.work_out_start().value()
   claim (result.0 is :unchecked) == (start > options.through)
   claim if start <= options.through { result.0 is :passed | :failed }
   claim (result.0 is :failed) == any length in start..=options.through {

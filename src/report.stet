@@ -122,7 +122,7 @@ pub fn formula_text(
   formula: Formula,
   verdict: formulas.Verdict,
 ) -> Text {
-  start = "{formula.start()}"
+  start = "{formula.work_out_start()}"
   finding: Text = match verdict {
     :agrees_through(length) => "agrees with the formula from length {start} through length {length}, and isn't proved beyond it"
     :unchecked => unchecked_text(start, start)
