@@ -50,8 +50,8 @@ pub fn evaluate(expression: Expression, letters: [Integer], earlier: [Breakdown]
       add_up(term, first, as_integer(evaluate(to, letters, earlier)), letters, earlier)
     }
     :count(length, column) => {
-      whole_length = as_integer(evaluate(length, letters, earlier))
-      look_up(earlier, whole_length, as_integer(evaluate(column, letters, earlier)))
+      integer_length = as_integer(evaluate(length, letters, earlier))
+      look_up(earlier, integer_length, as_integer(evaluate(column, letters, earlier)))
     }
   }
 }

@@ -37,12 +37,12 @@ proof fn flag_gives_sign(number: Integer) {
   number.magnitude.equals_by_value(big.Nat { limbs: [] })
 }
 
-pub fn factorial(whole: Integer) -> Integer? {
-  claim (result is none) == (whole.value() < 0)
-  claim if result is some(product) { product.value() == ratios.factorial(whole.value()) }
+pub fn factorial(number: Integer) -> Integer? {
+  claim (result is none) == (number.value() < 0)
+  claim if result is some(product) { product.value() == ratios.factorial(number.value()) }
 
-  proof flag_gives_sign(whole)
-  if whole.negative { none } else { falling_product(whole, whole) }
+  proof flag_gives_sign(number)
+  if number.negative { none } else { falling_product(number, number) }
 }
 
 // Multiplies `top`, `top - 1` and so on, for `count` factors.

@@ -30,6 +30,7 @@ pub proof fn has_one_form(a: Int, b: Int, c: Int, d: Int) {
   if a.floor_mod(b) != 0 { has_one_form(b, a.floor_mod(b), d, c.floor_mod(d)) }
 }
 
+// An integer as a Ratio.
 pub spec fn whole(number: Int) -> Ratio { Ratio { top: number, bottom: 1 } }
 
 pub spec fn Ratio.to_whole(self) -> Int? {
