@@ -1,6 +1,7 @@
 // Reads a draft's claims. README.md describes how they're written.
 import big { Integer }
 import scan { Scanner }
+import ./comparison { Chain }
 import ./counts { Refinement }
 import ./expressions { Expression, Kind, name_letters }
 import ./formulas { Formula }
@@ -8,8 +9,12 @@ import ./generating
 import ./patterns { PatternSet }
 import ./values { ClaimedRow, Numeral }
 
-pub data Claim { line_number: Int, set: PatternSet, by: Refinement, equals: Expected }
-pub type Expected = other_sets(List<PatternSet>) | rows(List<ClaimedRow>) | formula(Formula)
+pub data Claim { line_number: Int, by: Refinement, statement: Statement }
+
+pub type Statement =
+  | equality(Chain)
+  | values(PatternSet, List<ClaimedRow>)
+  | formula(PatternSet, Formula)
 
 pub data BadDraft { reason: Text }
 data BadLine { reason: Text }
@@ -17,6 +22,11 @@ data BadLine { reason: Text }
 // A line that isn't blank, without its comment. A page break ends a comment, and what follows is
 // another Line with the same number.
 data Line { number: Int, text: Str }
+
+// A set, and the "by" that follows it, if one does.
+data Subject { set: PatternSet, written_by: Refinement? }
+
+fn Subject.by(self) -> Refinement { @written_by else :length }
 
 const page_breaks = ascii_set("\u{B}\u{C}")  // a vertical tab and a form feed
 
@@ -67,63 +77,81 @@ fn Line.refusal(self, reason: Str) -> BadDraft { BadDraft { reason: "line {@numb
 
 fn parse_claim(line: Line, row_lines: [Line]) -> Claim {
   heading = line.text.strip_suffix(":") else {
-    return parse_equation(line) catch e { fail line.refusal(e.reason) }
+    (by, statement) = parse_equation(line.text) catch e { fail line.refusal(e.reason) }
+    return Claim { line_number: line.number, by, statement }
   }
 
-  (set, by) = parse_subject(heading) catch e { fail line.refusal(e.reason) }
+  subject = parse_subject(heading) catch e { fail line.refusal(e.reason) }
   if row_lines.is_empty() { fail line.refusal("this table has no rows") }
+  by = subject.by()
   rows = row_lines.map(row => parse_row(row.text, by) catch e { fail row.refusal(e.reason) })
-  Claim { line_number: line.number, set, by, equals: :rows(rows) }
+  Claim { line_number: line.number, by, statement: :values(subject.set, rows) }
 }
 
-// Reads "Av(132) = Av(213) by descents", or "Av(132) = 1, 2, 5", which starts at length 1.
-fn parse_equation(line: Line) -> Claim {
-  (left, some(right)) = line.text.cut('=')
+// Tells apart the claims that take one line: a formula, an equality of sets and plain counts.
+fn parse_equation(text: Str) -> (Refinement, Statement) {
+  (left, some(right)) = text.cut('=')
     else fail BadLine { reason: "expected a claim with = in it, or a heading that ends with :" }
 
-  if cut_at_has(left) is some((subject, left_side)) {
-    (set, by) = parse_subject(subject)
-    formula = parse_formula(by, left_side, right)
-    return Claim { line_number: line.number, set, by, equals: :formula(formula) }
+  if cut_at_has(left) is some((before_has, after_has)) {
+    subject = parse_subject(before_has)
+    (subject.by(), :formula(subject.set, parse_formula(subject.by(), after_has, right)))
+  } else if right.has('=') or right.trim().starts_with("Av") {
+    parse_equality(text)
+  } else {
+    parse_plain_counts(left, right)
+  }
+}
+
+// Reads two or more sets, as in "Av(132) = Av(213) = Av(231) by descents".
+fn parse_equality(text: Str) -> (Refinement, Statement) {
+  parts = text.split('=').map(part => part.trim())
+  earlier = if parts.size == 2 {
+    [parse_left_set(parts[0])]
+  } else {
+    parts[..parts.size - 1].map(part => parse_early_member(part))
   }
 
-  if right.has('=') { return parse_chain(line) }
+  last = parse_member(parts[parts.size - 1])
+  (last.by(), :equality(earlier + [last.set]))
+}
 
-  (set, left_by) = parse_subject(left)
-  if left_by is not :length {
+// Reads the set before a line's only =. It may have "by length", which changes nothing.
+fn parse_left_set(text: Str) -> PatternSet {
+  subject = parse_subject(text)
+  if subject.by() is not :length {
     fail BadLine { reason: "\"by\" goes after the second set, or in a heading that ends with :" }
   }
 
-  if right.trim().starts_with("Av") {
-    (other, by) = parse_subject(right)
-    return Claim { line_number: line.number, set, by, equals: :other_sets([other]) }
-  }
-
-  (totals, _) = parse_values(right)
-  rows = List.filled_by(totals.size, i => ClaimedRow { length: i + 1, values: [totals[i]] })
-  Claim { line_number: line.number, set, by: :length, equals: :rows(rows) }
+  subject.set
 }
 
-// Reads three or more sets, as in "Av(132) = Av(213) = Av(231) by descents".
-fn parse_chain(line: Line) -> Claim {
-  parts = line.text.split('=').map(part => part.trim())
-  var sets = List<PatternSet>(), by = Refinement.length
-  for index, part in parts {
-    if part.is_empty() { fail BadLine { reason: "a set is missing" } }
-    if not part.starts_with("Av") {
-      fail BadLine { reason: "a chain can have only sets, such as Av(132, 4321)" }
-    }
-
-    (set, written_by) = parse_subject(part)
-    if index < parts.size - 1 and not part.ends_with(")") {
-      fail BadLine { reason: "\"by\" goes after a chain's last set" }
-    }
-
-    sets.push(set)
-    by = written_by
+// Reads a set before the last of three or more. It may not have even "by length".
+fn parse_early_member(text: Str) -> PatternSet {
+  member = parse_member(text)
+  if member.written_by is not none {
+    fail BadLine { reason: "\"by\" goes after a chain's last set" }
   }
 
-  Claim { line_number: line.number, set: sets[0], by, equals: :other_sets(sets[1..]) }
+  member.set
+}
+
+// Reads a part of a chain, which has to be a set.
+fn parse_member(text: Str) -> Subject {
+  if text.is_empty() { fail BadLine { reason: "a set is missing" } }
+  if not text.starts_with("Av") {
+    fail BadLine { reason: "a chain can have only sets, such as Av(132, 4321)" }
+  }
+
+  parse_subject(text)
+}
+
+// Reads the two sides of "Av(132) = 1, 2, 5", which starts at length 1.
+fn parse_plain_counts(left: Str, right: Str) -> (Refinement, Statement) {
+  set = parse_left_set(left)
+  (totals, _) = parse_values(right)
+  rows = List.filled_by(totals.size, i => ClaimedRow { length: i + 1, values: [totals[i]] })
+  (:length, :values(set, rows))
 }
 
 // Splits "Av(132) by descents has a(n,k)" around the word "has".
@@ -177,11 +205,12 @@ fn read_right_side(edit input: Scanner, kind: Kind) -> (Expression, Integer?) {
 }
 
 // Reads "Av(132)" or "Av(132) by descents".
-fn parse_subject(text: Str) -> (PatternSet, Refinement) {
+fn parse_subject(text: Str) -> Subject {
   close = text.find(')') else fail BadLine { reason: "expected a set, such as Av(132, 4321)" }
   set = patterns.parse_set(text[..close + 1]) catch e { fail BadLine { reason: e.reason } }
-  by: Refinement = match text[close + 1..].words().list() {
-    [] | ["by", "length"] => :length
+  written_by: Refinement? = match text[close + 1..].words().list() {
+    [] => none
+    ["by", "length"] => :length
     ["by", "descents"] => :descents
     ["by", "inversions"] => :inversions
     ["by", "both"] | ["by", "descents", "and", "inversions"] => :both
@@ -190,7 +219,7 @@ fn parse_subject(text: Str) -> (PatternSet, Refinement) {
     }
   }
 
-  (set, by)
+  Subject { set, written_by }
 }
 
 // Reads "4: 1 6 6 1", or in a joint table "4, 2: 0 0 0 1", which is for two descents.

@@ -20,30 +20,34 @@ const formula_sample = """
 
 const chain_sample = "Av(132)=Av(21, 1) = Av() = Av(132) by descents"
 
-fn about_132(line_number: Int, by: Refinement, equals: Expected) -> Claim {
-  Claim { line_number, set: PatternSet { patterns: [[1, 3, 2]] }, by, equals }
+fn values_of_132(line_number: Int, by: Refinement, rows: List<ClaimedRow>) -> Claim {
+  Claim { line_number, by, statement: :values(PatternSet { patterns: [[1, 3, 2]] }, rows) }
+}
+
+fn equality_of(line_number: Int, by: Refinement, sets: [List<patterns.Pattern>]) -> Claim {
+  Claim { line_number, by, statement: :equality(sets.map(each => PatternSet { patterns: each })) }
 }
 
 test "each form of claim is read, also from a file that was saved on Windows" {
   claims = parse(each("{sample}", "\u{FEFF}{sample.replace("\n", "\r\n")}"))
   expect claims == [
-    about_132(2, :length, :rows([
+    values_of_132(2, :length, [
       ClaimedRow { length: 1, values: ["1"] },
       ClaimedRow { length: 2, values: ["2"] },
-    ])),
-    about_132(4, :inversions, :other_sets([PatternSet { patterns: [[2, 1, 3], [1]] }])),
-    about_132(5, :descents, :rows([
+    ]),
+    equality_of(4, :inversions, [[[1, 3, 2]], [[2, 1, 3], [1]]]),
+    values_of_132(5, :descents, [
       ClaimedRow { length: 3, values: ["1", "3", "1"] },
       ClaimedRow { length: 2, values: ["1"], is_partial: true },
-    ])),
-    about_132(9, :both, :rows([ClaimedRow { length: 3, row: 1, values: ["0", "1", "2"] }])),
-    about_132(11, :length, :rows([ClaimedRow { length: 0, values: ["1"] }])),
+    ]),
+    values_of_132(9, :both, [ClaimedRow { length: 3, row: 1, values: ["0", "1", "2"] }]),
+    values_of_132(11, :length, [ClaimedRow { length: 0, values: ["1"] }]),
   ]
 }
 
 test "a chain's sets are read in order, and its \"by\" covers them all" {
-  others = ["21,1", "Av()", "132"].map(set => patterns.parse_set(set))
-  expect parse(chain_sample) == [about_132(1, :descents, :other_sets(others))]
+  expect parse(chain_sample)
+    == [equality_of(1, :descents, [[[1, 3, 2]], [[2, 1], [1]], [], [[1, 3, 2]]])]
 }
 
 table Ending          | chars: Str {
@@ -75,7 +79,7 @@ fn as_comment(text: Str) -> Text {
 fn write_claim(edit text: Text, edit claims: List<Claim>, line_number: Int) {
   text += "Av(132) = {claims.size}"
   row = ClaimedRow { length: 1, values: [Numeral("{claims.size}")] }
-  claims.push(about_132(line_number, :length, :rows([row])))
+  claims.push(values_of_132(line_number, :length, [row]))
 }
 
 test "every claim is read, under its own line's number, whatever the comments and their ends" (
@@ -172,6 +176,10 @@ test "with two sets, only \"by length\" may follow the first" {
   expect parse("Av(1) by length = Av(12) by both") == parse("Av(1) = Av(12) by both")
   expect refusal("Av(1) by both = Av(12)")
     == `line 1: "by" goes after the second set, or in a heading that ends with :`
+}
+
+test "what's before a lone = is refused as a set, and not as a part of a chain" {
+  expect refusal("{each("", "1, 2")} = Av(1)") == "line 1: expected a set, such as Av(132, 4321)"
 }
 
 test "no part of a formula's line is ignored" {

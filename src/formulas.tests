@@ -3,8 +3,8 @@ import ./model
 
 fn verdict(line: Str, through: Size) -> Verdict {
   claimed = draft.parse(line)[0]
-  :formula(formula) = claimed.equals else panic("a formula")
-  check(claimed.set, claimed.by, formula, through)
+  :formula(set, formula) = claimed.statement else panic("a formula")
+  check(set, claimed.by, formula, through)
 }
 
 fn wrong(length: Size, column: Size, claimed: Int, counted: Int) -> Verdict {

@@ -161,10 +161,10 @@ fn print_checks(claims: [Claim], through: Length) -> Outcome {
   var outcomes = List<Outcome>()
   for claimed in claims {
     options = Options { through, by: claimed.by }
-    (outcome, finding) = match claimed.equals {
-      :other_sets(others) => judge_equality([claimed.set] + others, options)
-      :rows(rows) => judge_values(claimed.set, rows, options)
-      :formula(formula) => judge_formula(claimed.set, formula, options)
+    (outcome, finding) = match claimed.statement {
+      :equality(sets) => judge_equality(sets, options)
+      :values(set, rows) => judge_values(set, rows, options)
+      :formula(set, formula) => judge_formula(set, formula, options)
     }
 
     print_now("line {claimed.line_number}: {finding}")

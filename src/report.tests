@@ -54,9 +54,9 @@ test "the reason for an undefined value is that of the part which is undefined" 
     unused = any_of(edit rng, undefined_parts.flat_map(other => other.parts))
     claimed =
       draft.parse("Av(12) by descents has a(n,k) = sum(y,1,0,{unused}) + {text} for n >= 3")[0]
-    :formula(formula) = claimed.equals else panic("a formula")
-    verdict = formulas.check(claimed.set, claimed.by, formula, 4)
-    expect formula_text(claimed.set, claimed.by, formula, verdict).cut(':').1
+    :formula(set, formula) = claimed.statement else panic("a formula")
+    verdict = formulas.check(set, claimed.by, formula, 4)
+    expect formula_text(set, claimed.by, formula, verdict).cut(':').1
       == " FAILS at length 3 with 0 descents: claimed an undefined value ({sample.wording}), counted 0"
   }
 }
