@@ -2,16 +2,14 @@
 import cli
 import io
 import system
-import ./comparison { Chain, chain_agrees_at }
-import ./counts { Refinement, agree_at }
+import ./comparison { Chain }
+import ./counts { Refinement }
 import ./draft { Claim }
-import ./expansions
-import ./formulas { Formula }
+import ./findings { Outcome }
 import ./groups
 import ./patterns { PatternSet }
 import ./report
 import ./tables
-import ./values
 
 // Counts the permutations that avoid sets of patterns. Write a set as 132,4321 or "Av(132, 4321)".
 type Command =
@@ -40,12 +38,13 @@ Command is cli.Cli
 Options is cli.Cli { through as "-n --through N", by as "--by" }
 CheckOptions is cli.Cli { through as "-n --through N" }
 
-table Outcome | exit_code: u8 {
-  passed      | 0
-  failed      | 1
-  bad_input   | 2
-  unchecked   | 3
+table exit_code(outcome: Outcome) -> u8 {
+  :passed    => 0
+  :failed    => 1
+  :unchecked => 3
 }
+
+const bad_input_exit_code = 2
 
 fn parse_sets(texts: [Text]) -> List<PatternSet> { texts.map(text => patterns.parse_set(text)) }
 
@@ -70,105 +69,23 @@ fn print_groups(sets: [PatternSet], options: Options) -> Outcome {
   :passed
 }
 
-spec fn is_true_equality(left: PatternSet, right: PatternSet, options: Options) -> Bool {
-  every length in 0..=options.through {
-    agree_at(left.patterns, right.patterns, options.by, length)
-  }
-}
-
-fn judge_equality(sets: Chain, options: Options) -> (Outcome, Text) {
-  // An equality passes exactly when it's true through the length that was asked for.
-  claim if result.0 is :passed {
-    every length in 0..=options.through { chain_agrees_at(sets, options.by, length) }
-  } else {
-    result.0 is :failed
-      and any length in 0..=options.through { not chain_agrees_at(sets, options.by, length) }
-  }
-
-  // So a chain passes exactly when each of its links would pass on a line of its own.
-  claim (result.0 is :passed)
-    == every link in 0..sets.size - 1 { is_true_equality(sets[link], sets[link + 1], options) }
-
-  claim if sets is [left, right] {
-    (result.0 is :passed) == is_true_equality(left, right, options)
-  }
-
-  verdict = comparison.compare(sets, options.by, options.through)
-  outcome: Outcome = match verdict {
-    :proved(_) | :agrees_through(_) => :passed
-    :differs(_) => :failed
-  }
-
-  (outcome, report.equality_text(sets, options.by, verdict))
-}
-
-fn judge_values(set: PatternSet, rows: [values.ClaimedRow], options: Options) -> (Outcome, Text) {
-  // Values pass exactly when they're all true and within that length, and fail only if one is
-  // false.
-  claim (result.0 is :passed) == every row in rows {
-    row.length <= options.through and values.is_true_of(row, set, options.by)
-  }
-
-  claim (result.0 is :failed) == any row in rows {
-    row.length <= options.through and not values.is_true_of(row, set, options.by)
-  }
-
-  verdict = values.check(set, options.by, rows, options.through)
-  outcome: Outcome = match verdict {
-    :all_right => :passed
-    :unchecked_from(_) => :unchecked
-    :wrong(_) => :failed
-  }
-
-  (outcome, report.values_text(set, options.by, rows, verdict))
-}
-
-fn judge_formula(set: PatternSet, formula: Formula, options: Options) -> (Outcome, Text) {
-  // A formula passes exactly when its range starts within that length and it's true through it,
-  // and fails exactly when it's false or undefined there.
-  spec start = formula.work_out_start().value()
-  claim (result.0 is :unchecked) == (start > options.through)
-  claim if start <= options.through { result.0 is :passed | :failed }
-  claim (result.0 is :failed) == any length in start..=options.through {
-    not formulas.holds_at(formula.rule, set, options.by, length)
-  }
-
-  // A generating function with no ending never passes unless its constant term is 0 or 1.
-  claim if result.0 is :passed
-      and formula.ending is none
-      and formula.rule is :coefficient_of(series) {
-    expansions.coefficient(series, 0).to_whole() is some(0 | 1)
-  }
-
-  proof formulas.counts_one_at_zero(formula.rule, set, options.by)
-  verdict = formulas.check(set, options.by, formula, options.through)
-  outcome: Outcome = match verdict {
-    :agrees_through(_) => :passed
-    :unchecked => :unchecked
-    :wrong(_) => :failed
-  }
-
-  (outcome, report.formula_text(set, options.by, formula, verdict))
-}
-
 fn print_comparison(sets: Chain, options: Options) -> Outcome {
-  (outcome, finding) = judge_equality(sets, options)
-  print_now(finding)
-  outcome
+  finding = findings.judge_equality(sets, options.by, options.through)
+  print_now(finding.text)
+  finding.outcome
 }
 
 fn print_checks(claims: [Claim], through: Length) -> Outcome {
   var outcomes = List<Outcome>()
   for claimed in claims {
-    options = Options { through, by: claimed.by }
-    (outcome, finding) = match claimed.statement {
-      :equality(sets) => judge_equality(sets, options)
-      :values(set, rows) => judge_values(set, rows, options)
-      :formula(set, formula) => judge_formula(set, formula, options)
+    finding = match claimed.statement {
+      :equality(sets) => findings.judge_equality(sets, claimed.by, through)
+      :values(set, rows) => findings.judge_values(set, claimed.by, rows, through)
+      :formula(set, formula) => findings.judge_formula(set, claimed.by, formula, through)
     }
 
-    print_now("line {claimed.line_number}: {finding}")
-    outcomes.push(outcome)
+    print_now("line {claimed.line_number}: {finding.text}")
+    outcomes.push(finding.outcome)
   }
 
   failed = outcomes.count(outcome => outcome is :failed)
@@ -200,8 +117,8 @@ fn main() -> u8 {
       io.Error(error) => "{error}"
     }
 
-    return io.report(Outcome.bad_input.exit_code, "avoid: {system.unquoted_line(reason)}")
+    return io.report(bad_input_exit_code, "avoid: {system.unquoted_line(reason)}")
   }
 
-  outcome.exit_code
+  exit_code(outcome)
 }
