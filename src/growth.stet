@@ -6,10 +6,12 @@
 // occurrence. So the search only has to look in the parent for the rest of the pattern.
 part proofs/growth
 
+import ./containment
 import ./insertion { are_split, lifted, lowered }
-import ./occurrences { Sequence, Split, avoids, has_pattern, is_occurrence }
+import ./occurrences { Sequence, avoids, has_pattern, is_occurrence }
 import ./patterns { Pattern, PatternSet }
 import ./permutations { grown, inserted, is_arrangement }
+import ./splits { Split }
 
 pub data Statistics { descents: Size = 0, inversions: Size = 0 }
 
@@ -188,7 +190,7 @@ fn Tree.is_blocked(
     if obstacle.largest_side != side { continue }
     second = Split { site, entries_before: obstacle.entries_before_second }
     largest = Split { site: next_site, entries_before: obstacle.entries_before_largest }
-    if occurrences.occurs(parent.entries, obstacle.rest, second, largest, edit scratch) {
+    if containment.occurs(parent.entries, obstacle.rest, second, largest, edit scratch) {
       return true
     }
   }

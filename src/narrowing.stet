@@ -5,8 +5,9 @@
 // so the boxes narrow each other. That usually settles the search, and otherwise a box is halved.
 part proofs/narrowing
 
-import ./occurrences { Sequence, Split, has_occurrence, is_occurrence, obeys }
+import ./occurrences { Sequence, is_occurrence }
 import ./permutations { is_arrangement }
+import ./splits { Split, has_occurrence, obeys }
 
 // Both ends are included.
 data Span { low: Int, high: Int } where 0 <= low <= high
@@ -25,7 +26,7 @@ type Grid { host: [Int], pattern: [Int], by_position: Axis, by_value: Axis }
 data Boxes { positions: List<Span>, values: List<Span> }
 
 // Whether the pattern has an occurrence that obeys both splits.
-pub fn occurs(host: [Int], pattern: [Int], first: Split, second: Split) -> Bool {
+pub fn search(host: [Int], pattern: [Int], first: Split, second: Split) -> Bool {
   proved require is_arrangement(host) and is_arrangement(pattern)
   claim result == has_occurrence(host, pattern, first, second)
 
@@ -57,7 +58,7 @@ pub fn occurs(host: [Int], pattern: [Int], first: Split, second: Split) -> Bool 
     by_value: Axis { order: in_pattern[1..], across: in_host },
   }
 
-  grid.search(boxes)
+  grid.search_in(boxes)
 }
 
 fn allowed_positions(host_size: Size, entry: Size, first: Split, second: Split) -> Span? {
@@ -88,7 +89,7 @@ fn positions_by_value(entries: [Int]) -> List<Int> {
 }
 
 // Whether there's an occurrence with each entry in its box.
-fn Grid.search(self, take boxes: Boxes) -> Bool {
+fn Grid.search_in(self, take boxes: Boxes) -> Bool {
   proved require boxes.positions.size == @pattern.size
   proved require every span in boxes.positions { span.high < @host.size }
   claim if result {
@@ -114,7 +115,7 @@ fn Grid.search(self, take boxes: Boxes) -> Bool {
   var left_half = copy boxes
   left_half.positions[entry] = Span { low, high: middle }
   boxes.positions[entry] = Span { low: middle + 1, high }
-  @search(left_half) or @search(boxes)
+  @search_in(left_half) or @search_in(boxes)
 }
 
 // Two entries that keep these positions from being an occurrence.

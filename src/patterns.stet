@@ -1,6 +1,7 @@
 // Patterns, sets of forbidden patterns, and how they're written.
 part proofs/patterns
 
+import ./containment
 import ./occurrences { Sequence, avoids, has_pattern }
 import ./permutations { is_arrangement }
 
@@ -60,7 +61,7 @@ pub fn PatternSet.basis(self) -> List<Pattern> {
 
   prove every pattern in @patterns { is_arrangement(pattern) } by { is_an_arrangement(pattern) }
   var basis = @patterns.filter(pattern => {
-    not @patterns.any(other => other.size < pattern.size and occurrences.contains(pattern, other))
+    not @patterns.any(other => other.size < pattern.size and containment.contains(pattern, other))
   })
 
   basis.sort()

@@ -1,7 +1,7 @@
 part of occurrences
 
 // An occurrence's entry stands far enough left for the later ones to follow it.
-proof fn leaves_room(host: [Int], pattern: [Int], positions: [Int], at: Int) {
+pub proof fn leaves_room(host: [Int], pattern: [Int], positions: [Int], at: Int) {
   require is_occurrence(host, pattern, positions), 0 <= at < pattern.size
   claim every later in at..pattern.size { positions[at] + later - at <= positions[later] }
   decreases pattern.size - at
@@ -9,7 +9,7 @@ proof fn leaves_room(host: [Int], pattern: [Int], positions: [Int], at: Int) {
   if at + 1 < pattern.size { leaves_room(host, pattern, positions, at + 1) }
 }
 
-proof fn fits_right_of(host: [Int], pattern: [Int], positions: [Int], at: Int) {
+pub proof fn fits_right_of(host: [Int], pattern: [Int], positions: [Int], at: Int) {
   require is_occurrence(host, pattern, positions)
   claim if 0 <= at < pattern.size { positions[at] + pattern.size - at <= host.size }
 

@@ -10,21 +10,6 @@ test contains {
   [], [1]                    => false
 }
 
-test "a split says how many of an occurrence's entries stand left of a site" {
-  site = each(0..=4)
-  var chosen = List<Int>(), tries = 100
-  is_found = complete(
-    [4, 2, 1, 3],
-    [1, 2],
-    Split { site, entries_before: 1 },
-    Split {},
-    edit chosen,
-    edit tries,
-  )
-  expect is_found == (site == 2 or site == 3)
-  expect chosen.size == if is_found == true { 2 } else { 0 }
-}
-
 // The host is two rising runs that are shuffled together, so it has no 321. A search that tried
 // every way to begin the pattern would run out of time.
 test "a long pattern is found in a long host, and is ruled out once it has a 321" (seed: u64) {
