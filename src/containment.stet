@@ -4,9 +4,9 @@
 // quickest for the short hosts that large classes have. If it drags on, narrowing takes over.
 import ./backtracking
 import ./narrowing
-import ./occurrences { Sequence, fits_right_of, has_pattern, is_occurrence }
+import ./occurrences { has_pattern }
 import ./permutations { is_arrangement }
-import ./splits { Split, has_occurrence, obeys }
+import ./splits { Splits, has_occurrence, no_splits }
 
 pub fn contains(host: [Int], pattern: [Int]) -> Bool {
   proved require is_arrangement(host) and is_arrangement(pattern)
@@ -15,39 +15,21 @@ pub fn contains(host: [Int], pattern: [Int]) -> Bool {
   claim result == has_pattern(host, pattern)
 
   var scratch = List<Int>()
-  occurs(host, pattern, Split {}, Split {}, edit scratch)
+  occurs(host, pattern, no_splits, edit scratch)
 }
 
 // Whether the pattern has an occurrence that obeys both splits.
-pub inline fn occurs(
-  host: [Int],
-  pattern: [Int],
-  first: Split,
-  second: Split,
-  edit scratch: List<Int>,
-) -> Bool {
+pub inline fn occurs(host: [Int], pattern: [Int], splits: Splits, edit scratch: List<Int>) -> Bool {
   proved require is_arrangement(host) and is_arrangement(pattern)
-  proved require max(first.entries_before, second.entries_before) <= pattern.size
-  claim result == has_occurrence(host, pattern, first, second)
+  proved require every split in splits { split.entries_before <= pattern.size }
+  claim result == has_occurrence(host, pattern, splits)
 
-  prove every positions: Sequence {
-    if is_occurrence(host, pattern, positions.items) and obeys(positions.items, first, second) {
-      not first.is_too_far_right(host, pattern) and not second.is_too_far_right(host, pattern)
-    }
-  } by {
-    // For each split, the first entry that's right of it leaves room for the rest.
-    fits_right_of(host, pattern, positions.items, first.entries_before)
-    fits_right_of(host, pattern, positions.items, second.entries_before)
-  }
-
-  if first.is_too_far_right(host, pattern) or second.is_too_far_right(host, pattern) {
-    return false
-  }
+  if splits.any(split => split.is_too_far_right(host, pattern)) { return false }
 
   scratch.clear()
   var tries = tries_before_narrowing(host)
-  backtracking.search(host, pattern, first, second, edit scratch, edit tries)
-    else narrowing.search(host, pattern, first, second)
+  backtracking.search(host, pattern, splits, edit scratch, edit tries)
+    else narrowing.search(host, pattern, splits)
 }
 
 // Backtracking gets about as many tries as narrowing would cost: a fixed number for making its

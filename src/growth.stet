@@ -188,11 +188,12 @@ fn Tree.is_blocked(
     }
 
     if obstacle.largest_side != side { continue }
-    second = Split { site, entries_before: obstacle.entries_before_second }
-    largest = Split { site: next_site, entries_before: obstacle.entries_before_largest }
-    if containment.occurs(parent.entries, obstacle.rest, second, largest, edit scratch) {
-      return true
-    }
+    splits = [
+      Split { site, entries_before: obstacle.entries_before_second },
+      Split { site: next_site, entries_before: obstacle.entries_before_largest },
+    ]
+
+    if containment.occurs(parent.entries, obstacle.rest, splits, edit scratch) { return true }
   }
 
   false

@@ -7,7 +7,7 @@ part proofs/narrowing
 
 import ./occurrences { Sequence, is_occurrence }
 import ./permutations { is_arrangement }
-import ./splits { Split, has_occurrence, obeys }
+import ./splits { Splits, Window, allowed_positions, has_occurrence, obeys }
 
 // Both ends are included.
 data Span { low: Int, high: Int } where 0 <= low <= high
@@ -26,26 +26,24 @@ type Grid { host: [Int], pattern: [Int], by_position: Axis, by_value: Axis }
 data Boxes { positions: List<Span>, values: List<Span> }
 
 // Whether the pattern has an occurrence that obeys both splits.
-pub fn search(host: [Int], pattern: [Int], first: Split, second: Split) -> Bool {
+pub fn search(host: [Int], pattern: [Int], splits: Splits) -> Bool {
   proved require is_arrangement(host) and is_arrangement(pattern)
-  claim result == has_occurrence(host, pattern, first, second)
+  proved require every split in splits { split.entries_before <= pattern.size }
+  claim result == has_occurrence(host, pattern, splits)
 
   var boxes = Boxes { positions: [], values: [] }
   for entry in 0..pattern.size {
     invariant boxes.positions.size == entry and boxes.values.size == entry
     invariant every i in 0..entry {
-      allowed_positions(host.size, i, first, second) == boxes.positions[i]
+      Window { from, to } = allowed_positions(host, pattern, i, splits)
+      boxes.positions[i].low == from
+        and boxes.positions[i].high == to - 1
         and boxes.values[i] == Span { low: 1, high: host.size }
     }
 
-    prove every positions: Sequence {
-      if is_occurrence(host, pattern, positions.items) and obeys(positions.items, first, second) {
-        allowed_positions(host.size, entry, first, second) is some(span)
-          and span.covers(positions.items[entry])
-      }
-    }
-
-    boxes.positions.push(allowed_positions(host.size, entry, first, second) else return false)
+    Window { from, to } = allowed_positions(host, pattern, entry, splits)
+    if from >= to { return false }
+    boxes.positions.push(Span { low: from, high: to - 1 })
     boxes.values.push(Span { low: 1, high: host.size })
   }
 
@@ -59,18 +57,6 @@ pub fn search(host: [Int], pattern: [Int], first: Split, second: Split) -> Bool 
   }
 
   grid.search_in(boxes)
-}
-
-fn allowed_positions(host_size: Size, entry: Size, first: Split, second: Split) -> Span? {
-  var from = 0, to: Int = host_size
-  if entry < first.entries_before { to = min(to, first.site) } else { from = max(from, first.site) }
-  if entry < second.entries_before {
-    to = min(to, second.site)
-  } else {
-    from = max(from, second.site)
-  }
-
-  if from < to { Span { low: from, high: to - 1 } } else { none }
 }
 
 // Values start at 1, so the first item isn't used.

@@ -1,11 +1,12 @@
 import random
 import ./model
+import ./splits { Split, no_splits }
 
 test "every short pattern is found in just the hosts where the model finds it" {
   for host in model.permutations(each(0..=6)) {
     for length in 0..=4 {
       for pattern in model.permutations(length) {
-        expect search(host, pattern, Split {}, Split {}) == model.contains(host, pattern)
+        expect search(host, pattern, no_splits) == model.contains(host, pattern)
       }
     }
   }
@@ -26,7 +27,7 @@ test "an occurrence is found exactly when some subsequence obeys both splits" (s
       Split { site: rng.below(host.size + 1), entries_before: rng.below(pattern.size + 1) }
     })
 
-    expect search(host, pattern, splits[0], splits[1]) == found.any(positions => {
+    expect search(host, pattern, [splits[0], splits[1]]) == found.any(positions => {
       splits.all(split => positions.count(at => at < split.site) == split.entries_before)
     })
   }
