@@ -1,4 +1,6 @@
 // Decides a conjecture that two or more sets have the same table.
+part proofs/comparison
+
 import ./counts { Cell, Place, Refinement, agree_at, true_count }
 import ./patterns { PatternSet }
 import ./symmetries { Symmetry }
@@ -20,17 +22,6 @@ pub spec fn are_alike(left: Breakdown, right: Breakdown) -> Bool {
 // Both tables have every length below this one, and no cell there differs.
 pub spec fn agree_below(left: Table, right: Table, length: Int) -> Bool {
   length <= min(left.size, right.size) and every n in 0..length { are_alike(left[n], right[n]) }
-}
-
-pub proof fn match_only_if_equal(left: Table, right: Table) {
-  require left.size == right.size
-  claim if agree_below(left, right, left.size) { left == right }
-
-  if agree_below(left, right, left.size) {
-    prove every n in 0..left.size { left[n] == right[n] } by {
-      tables.is_stored_one_way(left[n], right[n])
-    }
-  }
 }
 
 pub spec fn is_first_difference(left: Table, right: Table, found: Difference) -> Bool {
@@ -66,8 +57,8 @@ pub spec fn chain_agrees_at(sets: [PatternSet], by: Refinement, length: Int) -> 
   links_agree_at(sets, sets.size - 1, by, length)
 }
 
-// No two of a chain's sets, however far apart, differ at a length that it passed or that's before
-// the failure which it shows.
+// A promise in its own right, which no other proof uses: no two of a chain's sets, however far
+// apart, differ at a length that it passed or that's before the failure which it shows.
 pub proof fn any_two_agree(sets: Chain, by: Refinement, length: Int, from: Size, to: Size) {
   require from <= to < sets.size and chain_agrees_at(sets, by, length)
   claim agree_at(sets[from].patterns, sets[to].patterns, by, length)

@@ -1,4 +1,6 @@
 // Checks a formula against one set's counts.
+part proofs/formulas
+
 import big { Integer }
 import ./counts { Cell, Place, Refinement, true_count }
 import ./evaluation
@@ -82,7 +84,8 @@ pub spec fn count_in(subject: Subject, cell: Cell) -> Int {
   true_count(subject.set.patterns, Place { length: subject.length, by: subject.by, cell })
 }
 
-// Every avoider is in a cell that the formula is checked in.
+// A promise in its own right, which no other proof uses: every avoider is in a cell that the
+// formula is checked in.
 pub proof fn covers_every_avoider(subject: Subject, cell: Cell) {
   require subject.by is not :both, subject.length >= 0, not is_covered(subject, cell)
   claim count_in(subject, cell) == 0
@@ -108,16 +111,6 @@ pub spec fn holds_at(rule: Rule, set: PatternSet, by: Refinement, length: Int) -
   every cell: Cell {
     if is_covered(subject, cell) { is_right(rule, subject, cell) }
   }
-}
-
-// Every set has one avoider of length 0, the empty permutation.
-pub proof fn counts_one_at_zero(rule: Rule, set: PatternSet, by: Refinement) {
-  claim if rule is :coefficient_of(series) and holds_at(rule, set, by, 0) {
-    expansions.coefficient(series, 0) == whole(1)
-  }
-
-  subject = Subject { set, by, length: 0 }
-  prove count_in(subject, Cell {}) == 1
 }
 
 // The mismatch sets the rule's exact value against the true count, at the least k where they

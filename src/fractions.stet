@@ -1,4 +1,6 @@
 // Exact arithmetic on fractions of any size.
+part proofs/fractions
+
 import big { Integer }
 import ./integers { exact_quotient }
 import ./ratios { Ratio, ratio, whole }
@@ -125,13 +127,4 @@ pub fn Fraction.pow(self, exponent: Integer) -> Fraction? {
     numerator: integers.power(@numerator, exponent),
     denominator: integers.power(@denominator, exponent),
   }
-}
-
-pub proof fn zero_adds_nothing(total: Fraction, left: Fraction, right: Fraction) {
-  require left.value() == whole(0) or right.value() == whole(0)
-  claim total.value().plus(left.value().times(right.value())) == total.value()
-
-  ratios.of_whole(0, left.value().bottom * right.value().bottom, 0)
-  ratios.of_whole(0, 1, 0)
-  ratios.of_sum(total.numerator.value(), total.denominator.value(), 0, 1)
 }

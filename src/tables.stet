@@ -1,4 +1,6 @@
 // Lays out a set's counts by the statistics that the user asked for.
+part proofs/tables
+
 import ./census { Tally, belonging, tallied }
 import ./counts { Cell, Place, Refinement, true_count }
 import ./patterns { PatternSet }
@@ -13,28 +15,6 @@ pub type Breakdown { pub readonly total: Int, pub readonly rows: List<List<Int>>
 spec fn is_trimmed(rows: [List<Int>]) -> Bool {
   (rows.size == 0 or rows[rows.size - 1].size > 0)
     and every row in rows { row.size == 0 or row[row.size - 1] > 0 }
-}
-
-// So there's only one way to store the same counts, and a table can be a key.
-pub proof fn is_stored_one_way(left: Breakdown, right: Breakdown) {
-  require every cell: Cell { left.count(cell) == right.count(cell) }
-  claim left == right
-
-  prove every row in 0..max(left.rows.size, right.rows.size) {
-    left.width(row) == right.width(row)
-  } by {
-    last = Cell { row, column: max(max(left.width(row), right.width(row)), 1) - 1 }
-    prove left.count(last) == right.count(last)
-  }
-
-  prove left.rows.size == right.rows.size
-  prove every row in 0..left.rows.size { left.rows[row] == right.rows[row] } by {
-    prove every column in 0..left.width(row) {
-      left.rows[row][column] == right.rows[row][column]
-    } by {
-      prove left.count(Cell { row, column }) == right.count(Cell { row, column })
-    }
-  }
 }
 
 pub fn Breakdown.new(tally: Tally, by: Refinement) -> Breakdown {
