@@ -105,33 +105,7 @@ fn add_up(
       }
     }
 
-    prove values_of(letters + [next]) == values_of(letters) + [next.value()]
-    prove every subject: Subject {
-      if meaning(term, values_of(letters) + [next.value()], subject) is none {
-        summed(term, first.value(), last.value(), values_of(letters), subject) is none
-      }
-    } by {
-      spoils_the_sum(term, first.value(), next.value(), last.value(), values_of(letters), subject)
-    }
-
-    prove every subject: Subject {
-      every why: Undefined {
-        if is_reason(why, term, values_of(letters) + [next.value()], subject) {
-          is_reason_for_a_term(why, term, first.value(), last.value(), values_of(letters), subject)
-        }
-      }
-    } by {
-      explains_the_sum(
-        why,
-        term,
-        first.value(),
-        next.value(),
-        last.value(),
-        values_of(letters),
-        subject,
-      )
-    }
-
+    proof failing_term_fails_the_sum(term, first, next, last, letters)
     total = total.add(evaluate(term, letters + [copy next], earlier))
     next = next.add_int(1)
   }
