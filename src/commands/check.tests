@@ -2,6 +2,33 @@
 import server/scenarios
 import ../main { expect_findings, expect_findings_in_file, expect_refusal }
 
+const readme: [u8] = embed "../../README.md"
+
+fn is_shown_in_readme(lines: Str) -> Bool {
+  readme.contains("\n\n    {lines.replace("\n", "\n    ")}\n\n")
+}
+
+test "the first draft in README.md runs as shown" with scenarios {
+  claims = """
+    Av(132) = 1, 2, 5, 14, 42
+    Av(132) = Av(231)
+    Av(132) has a(n) = binom(2*n,n)/(n+1)
+    Av(1234) = Av(1324)
+    """
+
+  findings = """
+    line 1: Av(132): the claimed values are right, the last at length 5
+    line 2: Av(132) = Av(231): holds at every length, by reversal
+    line 3: Av(132): agrees with the formula from length 1 through length 8, and isn't proved beyond it
+    line 4: Av(1234) = Av(1324): FAILS at length 7: 2761 against 2762
+    4 claims: 1 failed, 0 with unchecked values
+    """
+
+  arguments = "check draft.txt -n 8"
+  expect [claims, "out/avoid {arguments}", findings].all(lines => is_shown_in_readme(lines))
+  expect_findings_in_file(arguments, claims, 1, findings)
+}
+
 const example_draft: [u8] = embed "../../examples/draft.txt"
 
 test "check gives a finding for each claim in the example draft" with scenarios {
