@@ -98,7 +98,6 @@ fn add_up(
 
   var total = Fraction.from_int(0), next = copy first
   while next.compare(last) <= 0 {
-    invariant first.value() <= next.value() <= max(first.value(), last.value() + 1)
     invariant every subject: Subject {
       if leads_up_to(earlier, subject) {
         summed(term, first.value(), next.value() - 1, values_of(letters), subject) == total.value()

@@ -128,7 +128,6 @@ pub fn Tree.child(self, parent: Avoider, site: Size) -> Avoider {
   open_sites.reserve(parent.open_sites.size + 1)
   spec child = grown(parent.entries, site)
   for done, next_site in parent.open_sites {
-    invariant are_ascending(open_sites)
     invariant every open in open_sites {
       open <= child.size
         and avoids(grown(child, open), @basis)

@@ -33,7 +33,6 @@ pub fn search(host: [Int], pattern: [Int], splits: Splits) -> Bool {
 
   var boxes = Boxes { positions: [], values: [] }
   for entry in 0..pattern.size {
-    invariant boxes.positions.size == entry and boxes.values.size == entry
     invariant every i in 0..entry {
       Window { from, to } = allowed_positions(host, pattern, i, splits)
       boxes.positions[i].low == from

@@ -146,6 +146,8 @@ proof fn pattern_makes_block(
 
   // With both, the other entries are the obstacle's.
   insertion.rest_was_there(entries, site, obstacle.rest, second, in_child)
+
+  // The site of the largest entry splits them as the obstacle says, too.
   others = in_child.without(second)
   prove are_split(lowered(others, site), next_site, obstacle.entries_before_largest)
 }

@@ -80,6 +80,6 @@ pub proof fn keep_patterns(host: [Int], pattern: [Int]) {
 
   // Each undoes itself, so a pattern in an image carries back to the original too.
   reversal_undoes_itself(host)
-  complement_undoes_itself(host)
+  complement_undoes_itself(host)  // The prover can do without this one, but a reader needs it.
   inverse_undoes_itself(host)
 }
